@@ -1,0 +1,26 @@
+// What the nodes store: values and deletion markers, each stamped with when it was written.
+
+pub type Key = Int where it >= 0
+pub type NodeId = Size
+
+// The writer breaks ties, and never uses a time twice, so no two writes have the same stamp.
+pub data Stamp { time: Int, writer: NodeId }
+
+pub fn Stamp.is_before(self, other: Stamp) -> Bool {
+  @time < other.time or (@time == other.time and @writer < other.writer)
+}
+
+// Names one write, without its value.
+pub data Version { key: Key, stamp: Stamp }
+
+// An entry with no value is a deletion marker.
+pub data Entry { key: Key, stamp: Stamp, value: Text? }
+
+pub fn Entry.version(self) -> Version { Version { key: @key, stamp: @stamp } }
+
+pub fn Entry.is_marker(self) -> Bool { @value is none }
+
+// Whether this is the same write as `other`, or a later one to the same key.
+pub fn Entry.covers(self, other: Entry) -> Bool {
+  @key == other.key and not @stamp.is_before(other.stamp)
+}
