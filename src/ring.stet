@@ -1,0 +1,52 @@
+// Which nodes own which keys. The keys are cut into one arc for each node, and an arc's owners are
+// that node and the next few around the ring.
+import ./entry { Key, NodeId }
+
+// The keys from `from` up to `to`, which is left out.
+pub data KeyRange { from: Key, to: Key } where from < to
+
+pub KeyRange is Shown {
+  fn text(self) -> Text { "{@from}..{@to}" }
+}
+
+pub fn KeyRange.has(self, key: Key) -> Bool { @from <= key < @to }
+
+pub fn KeyRange.overlaps(self, other: KeyRange) -> Bool {
+  claim every key: Key {
+    if @has(key) and other.has(key) { result }
+  }
+
+  @from < other.to and other.from < @to
+}
+
+pub data Ring { nodes: Size, owners_per_key: Size, keys: Key }
+  where 1 <= owners_per_key <= nodes <= keys
+
+pub fn Ring.all_keys(self) -> KeyRange { KeyRange { from: 0, to: @keys } }
+
+// When the keys don't divide evenly, each of the first arcs gets one more.
+fn Ring.arc_start(self, arc: Size) -> Key { arc * (@keys / @nodes) + min(arc, @keys % @nodes) }
+
+fn Ring.arc_of(self, key: Key) -> Size {
+  require key < @keys
+
+  short_size = @keys / @nodes
+  long_arcs = @keys % @nodes
+  if key < @arc_start(long_arcs) { key / (short_size + 1) } else { (key - long_arcs) / short_size }
+}
+
+pub fn Ring.owners(self, key: Key) -> List<NodeId> {
+  first = @arc_of(key)
+  List.filled_by(@owners_per_key, step => (first + step) % @nodes)
+}
+
+// Cuts a range where arcs meet, so that all the keys of a piece have the same owners.
+pub fn Ring.split(self, range: KeyRange) -> List<KeyRange> {
+  var pieces = List<KeyRange>()
+  for arc in @arc_of(range.from)..=@arc_of(range.to - 1) {
+    from = max(range.from, @arc_start(arc))
+    pieces.push(KeyRange { from, to: min(range.to, @arc_start(arc + 1)) })
+  }
+
+  pieces
+}

@@ -1,0 +1,27 @@
+test "arcs are as even as they can be, and their owners wrap around" {
+  ring = Ring { nodes: 4, owners_per_key: 2, keys: 10 }
+  expect ring.split(ring.all_keys()).map(arc => "{arc}") == ["0..3", "3..6", "6..8", "8..10"]
+  expect ring.owners(2) == [0, 1] and ring.owners(3) == [1, 2] and ring.owners(9) == [3, 0]
+}
+
+test "a range's pieces join up, and each has one set of owners" {
+  ring = Ring { nodes: each(1..6), owners_per_key: 1, keys: each(5..12) }
+  for from in 0..ring.keys {
+    for to in from + 1..=ring.keys {
+      var next = from
+      for piece in ring.split(KeyRange { from, to }) {
+        expect piece.from == next
+        for key in piece.from..piece.to { expect ring.owners(key) == ring.owners(piece.from) }
+        next = piece.to
+      }
+
+      expect next == to
+    }
+  }
+}
+
+test "a ring can have as many keys as an Int can count" {
+  ring = Ring { nodes: each(1..4), owners_per_key: 1, keys: Int.max_value() }
+  expect ring.split(ring.all_keys()).size == ring.nodes
+  expect ring.owners(ring.keys - 1) == [ring.nodes - 1]
+}
