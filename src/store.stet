@@ -1,8 +1,9 @@
 // One node's segments. Each method is one atomic change to the disk, as when a real engine writes
 // its new files and then switches its manifest to them.
 import ./entry { Entry, Key }
+import ./ring { KeyRange }
 import ./run { Run }
-import ./segment { Label, Segment, SegmentId, holds, keeps }
+import ./segment { Label, Segment, SegmentId, SessionId, holds, keeps }
 
 pub type Store { pub readonly segments: List<Segment> = [], last_id: SegmentId = 0 }
 
@@ -64,6 +65,143 @@ pub fn Store.merge(edit self, ids: [SegmentId]) -> Bool {
   @segments.retain(segment => not ids.has(segment.id))
   @add(label, merged)
   true
+}
+
+// The newest entries that are pending for a session.
+pub fn Store.pending(self, session: SessionId) -> Run {
+  claim every entry in result.entries { holds(@segments, :pending(session), entry) }
+  claim every entry: Entry {
+    if holds(@segments, :pending(session), entry) { result.covers(entry) }
+  }
+
+  Run.of(@select(:pending(session), _ => true))
+}
+
+// Splits the range's unrepaired entries out of their segments, and labels them pending.
+pub fn Store.split_out(edit self, session: SessionId, range: KeyRange) {
+  // Those entries move, and nothing else does. So repaired data never enters a session.
+  claim every label: Label, entry: Entry {
+    if label == :unrepaired and range.has(entry.key) {
+      not holds(@segments, label, entry)
+    } else if label == :pending(session)
+        and range.has(entry.key)
+        and holds(old @segments, :unrepaired, entry) {
+      keeps(@segments, label, entry)
+    } else {
+      holds(@segments, label, entry) == holds(old @segments, label, entry)
+    }
+  }
+
+  inside = Run.of(@select(:unrepaired, entry => range.has(entry.key)))
+  @remove(:unrepaired, entry => range.has(entry.key))
+  @add(:pending(session), inside)
+}
+
+// Saves what a session brought from the other owners.
+pub fn Store.add_pending(edit self, session: SessionId, entries: [Entry]) {
+  claim every entry in entries { keeps(@segments, :pending(session), entry) }
+  claim every label: Label, entry: Entry {
+    if label != :pending(session) {
+      holds(@segments, label, entry) == holds(old @segments, label, entry)
+    }
+  }
+
+  claim (old @segments).is_prefix_of(@segments)
+
+  @add(:pending(session), Run.of(entries))
+}
+
+// Labels a failed session's data unrepaired again.
+pub fn Store.give_back(edit self, session: SessionId) {
+  // A failed session loses nothing.
+  claim every label: Label, entry: Entry {
+    if holds(old @segments, label, entry) {
+      holds(@segments, if label == :pending(session) { :unrepaired } else { label }, entry)
+    }
+  }
+
+  // It leaves nothing pending, and repairs nothing.
+  claim every entry: Entry { not holds(@segments, :pending(session), entry) }
+  claim every entry: Entry {
+    holds(@segments, :repaired, entry) == holds(old @segments, :repaired, entry)
+  }
+
+  for edit segment in @segments {
+    if segment.label == :pending(session) {
+      @last_id += 1
+      segment = Segment { id: @last_id, label: :unrepaired, run: segment.run }
+    }
+  }
+}
+
+// Labels a committed session's data repaired. Only each key's newest entry is promoted, since the
+// other owners were never sent the older ones.
+//
+// Unrepaired entries that arrived during the session are dropped if it has made them obsolete.
+// Otherwise a later session could spread a value whose deletion marker had been purged.
+pub fn Store.promote(edit self, session: SessionId) {
+  // What's repaired is what was before, and the session's newest entries.
+  claim every entry: Entry {
+    holds(@segments, :repaired, entry)
+      == (holds(old @segments, :repaired, entry) or (old self).pending(session).entries.has(entry))
+  }
+
+  // An unrepaired entry stays unless one of those covers it.
+  claim every entry: Entry {
+    holds(@segments, :unrepaired, entry)
+      == (holds(old @segments, :unrepaired, entry)
+        and not (old self).pending(session).covers(entry))
+  }
+
+  // No other session's data moves.
+  claim every other: SessionId, entry: Entry {
+    holds(@segments, :pending(other), entry)
+      == (other != session and holds(old @segments, :pending(other), entry))
+  }
+
+  agreed = @pending(session)
+  @remove(:pending(session), _ => true)
+  @remove(:unrepaired, entry => agreed.covers(entry))
+  @add(:repaired, agreed)
+}
+
+fn Store.select(self, label: Label, is_wanted: fn(Entry) -> Bool) -> List<Entry> {
+  claim every entry: Entry {
+    result.has(entry) == (holds(@segments, label, entry) and is_wanted(entry))
+  }
+
+  @segments
+    .filter(segment => segment.label == label)
+    .flat_map(segment => segment.run.entries.filter(is_wanted))
+}
+
+// Rewrites the segments with this label that have any of the entries, and leaves the rest alone.
+fn Store.remove(edit self, label: Label, is_removed: fn(Entry) -> Bool) {
+  claim every other: Label, entry: Entry {
+    holds(@segments, other, entry)
+      == (holds(old @segments, other, entry) and not (other == label and is_removed(entry)))
+  }
+
+  spec before = @segments
+  for at, edit segment in @segments {
+    invariant @segments.size == before.size
+    invariant every i in at..before.size { @segments[i] == before[i] }
+    invariant every i in 0..at { @segments[i].label == before[i].label }
+    invariant every i in 0..at {
+      every entry: Entry {
+        @segments[i].run.entries.has(entry)
+          == (before[i].run.entries.has(entry)
+            and not (before[i].label == label and is_removed(entry)))
+      }
+    }
+
+    if segment.label == label and segment.run.entries.any(is_removed) {
+      @last_id += 1
+      segment = Segment { id: @last_id, label, run: Frozen.of(segment.run.without(is_removed)) }
+    }
+  }
+
+  @segments.retain(segment => not segment.run.entries.is_empty())
 }
 
 fn Store.add(edit self, label: Label, take run: Run) {
