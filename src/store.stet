@@ -7,6 +7,8 @@ import ./segment { Label, Segment, SegmentId, SessionId, holds, keeps }
 
 pub type Store { pub readonly segments: List<Segment> = [], last_id: SegmentId = 0 }
 
+pub fn Store.new() -> Store { Store {} }
+
 // The newest entry for a key, whatever its label.
 pub fn Store.newest(self, key: Key) -> Entry? {
   claim if result is some(found) {

@@ -1,0 +1,137 @@
+// A node's part as an owner of keys: it takes writes, and holds ranges for repair sessions.
+// Every field is on disk except `buffer`.
+import ./entry { Entry, Key, NodeId, Stamp }
+import ./ring { KeyRange }
+import ./run { Run }
+import ./segment { Label, SegmentId, SessionId, holds, keeps }
+import ./store { Store }
+
+const buffer_capacity = 16
+
+pub type Replica {
+  pub readonly store: Store = Store(),
+  // Copies of other nodes' writes, which nobody has been promised. A crash loses them.
+  buffer: List<Entry> = [],
+  // The latest time in any stamp that has been saved here.
+  clock: Int = 0,
+  // The time of the latest deletion marker that has been repaired here. Copies from that time or
+  // earlier are refused, since the marker that covers one may be gone. Their writers still have
+  // them, so a session brings over those that matter.
+  fence: Int = 0,
+  // The sessions that this node has joined, and whose outcome it hasn't heard.
+  pub readonly joined: Map<SessionId, KeyRange> = Map(),
+  // The sessions whose outcome it has heard. A late message mustn't reopen one.
+  closed: Set<SessionId> = Set(),
+}
+  // No key is in two sessions at once.
+  claim every a, a_range in @joined {
+    every b, b_range in @joined { a == b or not a_range.overlaps(b_range) }
+  }
+
+pub fn Replica.new() -> Replica { Replica {} }
+
+pub fn Replica.read(self, key: Key) -> Text? {
+  var found = @buffer.filter(entry => entry.key == key)
+  if @store.newest(key) is some(saved) { found.push(saved) }
+  Run.of(found).get(key)?.value
+}
+
+// Saves a client's write, or with no value its deletion. The stamp is later than any that this
+// node has saved, even if `now` is behind.
+pub fn Replica.write(edit self, writer: NodeId, now: Int, key: Key, take value: Text?) -> Entry {
+  claim result.key == key and result.value == old value
+  claim keeps(@store.segments, :unrepaired, result)
+  claim result.stamp.time > old @clock
+
+  @flush()
+  @clock = max(now, @clock + 1)
+  entry = Entry { key, stamp: Stamp { time: @clock, writer }, value }
+  @store.add_unrepaired([entry])
+  entry
+}
+
+pub fn Replica.accept_copy(edit self, take entry: Entry) {
+  claim if (old entry).stamp.time <= old @fence { identical(self, old self) }
+
+  if entry.stamp.time <= @fence { return }
+  @buffer.push(entry)
+  if @buffer.size >= buffer_capacity { @flush() }
+}
+
+pub fn Replica.flush(edit self) {
+  claim (old @store.segments).is_prefix_of(@store.segments)
+  claim @clock >= old @clock
+
+  @clock = latest_time(@clock, @buffer)
+  @store.add_unrepaired(@buffer)
+  @buffer.clear()
+}
+
+pub fn Replica.merge(edit self, ids: [SegmentId]) -> Bool { @store.merge(ids) }
+
+pub fn Replica.crash(edit self) { @buffer.clear() }
+
+// Sets the range's unrepaired data aside for a session. Returns false if another session has part
+// of the range, or this one is over. Asking again changes nothing.
+pub fn Replica.join(edit self, session: SessionId, range: KeyRange) -> Bool {
+  claim result == @joined.has(session)
+
+  if @joined.has(session) { return true }
+  if @closed.has(session) or @joined.any((_, held) => held.overlaps(range)) { return false }
+
+  @flush()
+  @store.split_out(session, range)
+  @joined[session] = range
+  true
+}
+
+// Saves a session's entries. Returns false if this node isn't in the session.
+pub fn Replica.receive(edit self, session: SessionId, entries: [Entry]) -> Bool {
+  claim if result {
+    every entry in entries { keeps(@store.segments, :pending(session), entry) }
+  }
+
+  if not @joined.has(session) { return false }
+  pending = @store.pending(session)
+  @clock = latest_time(@clock, entries)
+  @store.add_pending(session, entries.filter(entry => not pending.covers(entry)))
+  true
+}
+
+pub fn Replica.commit(edit self, session: SessionId) {
+  // From here on, no copy that one of the session's markers covers is accepted.
+  claim if (old @joined).has(session) {
+    every entry in (old @store).pending(session).entries {
+      if entry.is_marker() { entry.stamp.time <= @fence }
+    }
+  }
+
+  if not @leave(session) { return }
+  @fence = latest_time(@fence, @store.pending(session).entries.filter(entry => entry.is_marker()))
+
+  // Buffered copies got in ahead of the fence, so promotion has to see them.
+  @flush()
+  @store.promote(session)
+}
+
+pub fn Replica.abort(edit self, session: SessionId) {
+  claim every label: Label, entry: Entry {
+    if holds(old @store.segments, label, entry) {
+      holds(@store.segments, label, entry) or holds(@store.segments, :unrepaired, entry)
+    }
+  }
+
+  if @leave(session) { @store.give_back(session) }
+}
+
+// Returns whether this node was in the session.
+fn Replica.leave(edit self, session: SessionId) -> Bool {
+  @closed.add(session)
+  @joined.swap_remove(session) is not none
+}
+
+fn latest_time(at_least: Int, entries: [Entry]) -> Int {
+  claim result >= at_least and every entry in entries { result >= entry.stamp.time }
+
+  max(at_least, entries.map(entry => entry.stamp.time).max() else at_least)
+}
