@@ -1,0 +1,14 @@
+// What nodes send each other. Any message may be lost, repeated or late.
+import ./entry { Entry, NodeId }
+import ./segment { SessionId }
+import ./session { Reply, Request }
+
+pub type Message =
+  | write(Entry)  // A copy of a client's write, which is sent once and never acknowledged.
+  | request(SessionId, Request)
+  | reply(SessionId, Reply)
+  | ask_outcome(SessionId)
+  | commit(SessionId)
+  | abort(SessionId)
+
+pub data Envelope { from: NodeId, to: NodeId, message: Message }

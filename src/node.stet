@@ -1,0 +1,159 @@
+// The rules that each node follows. A node uses no clock or network of its own: it's told the time
+// and handed messages, and what it sends waits in its outbox until its changes are on disk.
+import ./differences { versions_of }
+import ./entry { Entry, Key, NodeId }
+import ./message { Envelope, Message }
+import ./replica { Replica }
+import ./ring { KeyRange, Ring }
+import ./segment { SessionId, keeps }
+import ./session { Outcome, Reply, Request, Session }
+
+// These are in ticks.
+pub const retry_interval = 10
+pub const time_limit = 200
+
+// What a coordinator saves about a session. Once it has an outcome, that never changes.
+pub data Record { range: KeyRange, started: Int, outcome: Outcome? = none }
+
+type Running { session: Session, resend_at: Int }
+
+pub type Node {
+  id: NodeId,
+  ring: Ring,
+  pub readonly replica: Replica = Replica(),
+  // The sessions that this node has coordinated. This is on disk, and the fields below it aren't.
+  pub readonly history: Map<SessionId, Record> = Map(),
+  running: Map<SessionId, Running> = Map(),
+  outbox: List<Envelope> = [],
+}
+
+pub fn Node.new(id: NodeId, ring: Ring) -> Node { Node { id, ring } }
+
+pub fn Node.take_outbox(edit self) -> List<Envelope> { replace(edit @outbox, []) }
+
+// Saves a write or a deletion, and sends the other owners a copy.
+pub fn Node.write(edit self, wall_time: Int, key: Key, take value: Text?) -> Entry {
+  owners = @ring.owners(key)
+  if not owners.has(@id) { panic("a write goes to one of its key's owners") }
+
+  entry = @replica.write(@id, wall_time, key, value)
+  for owner in owners {
+    if owner != @id { @send(owner, :write(entry)) }
+  }
+
+  entry
+}
+
+pub fn Node.start_repair(edit self, now: Int, range: KeyRange) -> SessionId {
+  require @ring.split(range).size == 1
+
+  // The record is saved before anything is sent, so a restart can't use the number again.
+  id = SessionId { coordinator: @id, number: @history.size + 1 }
+  @history[id] = Record { range, started: now }
+  @running[id] = Running { session: Session(range, @ring.owners(range.from)), resend_at: now }
+  @send_requests(now, id)
+  id
+}
+
+pub fn Node.receive(edit self, now: Int, from: NodeId, take message: Message) {
+  match take message {
+    :write(entry) => @replica.accept_copy(entry)
+    :request(id, request) => if answer(edit @replica, id, request) is some(reply) {
+      @send(from, :reply(id, reply))
+    }
+    :reply(id, reply) => @receive_reply(now, from, id, reply)
+    :ask_outcome(id) => @tell_outcome(id, from)
+    :commit(id) => @replica.commit(id)
+    :abort(id) => @replica.abort(id)
+  }
+}
+
+// Sends again whatever hasn't been answered, and fails the sessions that have taken too long.
+pub fn Node.tick(edit self, now: Int) {
+  for id in @running.keys() {
+    if now - @history[id].started >= time_limit {
+      @decide(id, :failed(:timed_out(@running[id].session.unanswered.keys().sorted())))
+    } else if now >= @running[id].resend_at {
+      @send_requests(now, id)
+    }
+  }
+
+  // An owner never gives up on a session by itself, since the coordinator may have committed it.
+  if now % retry_interval == 0 {
+    for id in @replica.joined.keys() { @send(id.coordinator, :ask_outcome(id)) }
+  }
+}
+
+// Loses everything that isn't on disk.
+pub fn Node.crash(edit self) {
+  claim @replica.store == old @replica.store
+
+  @replica.crash()
+  self = Node { id: @id, ring: @ring, replica: @replica, history: @history }
+}
+
+// No owner can have promoted a session that has no saved outcome, so it's safe to fail those.
+pub fn Node.restart(edit self) {
+  for id in @history.keys() {
+    if @history[id].outcome is none { @decide(id, :failed(:coordinator_crashed)) }
+  }
+}
+
+// An owner's answer to a coordinator, or none if the session is already over here.
+fn answer(edit replica: Replica, id: SessionId, request: Request) -> Reply? {
+  // An owner confirms a delivery only when all of it is on disk.
+  claim if result is some(:stored) {
+    request is :deliver(entries)
+      and every entry in entries { keeps(replica.store.segments, :pending(id), entry) }
+  }
+
+  match request {
+    :prepare(range) => {
+      if not replica.join(id, range) { return :busy }
+      :offer(versions_of(replica.store.pending(id)))
+    }
+    :fetch(keys) => {
+      if not replica.joined.has(id) { return none }
+      pending = replica.store.pending(id)
+      :entries(keys.map(key => pending.get(key) else panic("only offered keys are fetched")))
+    }
+    :deliver(entries) => if replica.receive(id, entries) { :stored } else { none }
+  }
+}
+
+fn Node.receive_reply(edit self, now: Int, from: NodeId, id: SessionId, take reply: Reply) {
+  edit running = @running.get(id) else return
+  match running.session.receive(from, reply) {
+    :waiting => {}
+    :next_round => @send_requests(now, id)
+    :ended(outcome) => @decide(id, outcome)
+  }
+}
+
+fn Node.send_requests(edit self, now: Int, id: SessionId) {
+  @running[id].resend_at = now + retry_interval
+  for owner, request in @running[id].session.unanswered {
+    @outbox.push(Envelope { from: @id, to: owner, message: :request(id, request) })
+  }
+}
+
+// The owners are told once. One that doesn't hear asks until it does.
+fn Node.decide(edit self, id: SessionId, take outcome: Outcome) {
+  require @history.get(id) is some(record) and record.outcome is none
+
+  _ = @running.swap_remove(id)
+  @history[id].outcome = outcome
+  for owner in @ring.owners(@history[id].range.from) { @tell_outcome(id, owner) }
+}
+
+fn Node.tell_outcome(edit self, id: SessionId, to: NodeId) {
+  match @history[id].outcome {
+    none => {}
+    some(:committed(_)) => @send(to, :commit(id))
+    some(:failed(_)) => @send(to, :abort(id))
+  }
+}
+
+fn Node.send(edit self, to: NodeId, take message: Message) {
+  @outbox.push(Envelope { from: @id, to, message })
+}
