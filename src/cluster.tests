@@ -1,0 +1,84 @@
+// Whole clusters under faults. The audit checks every step of these runs. At the end of each, the
+// cluster is healed and repaired, and has to agree with a plain map of the writes.
+import random
+import ./network { Faults }
+import ./node { time_limit }
+
+// A cluster, and the write that should win for each key.
+type Trial { cluster: Cluster, winners: Map<Key, Entry> = Map() }
+
+fn Trial.write(edit self, id: NodeId, key: Key, value: Text?) {
+  entry = @cluster.write(id, key, value)
+  if @winners.get(key) is some(rival)
+      and (rival.stamp.time, rival.stamp.writer) > (entry.stamp.time, id) {
+    return
+  }
+
+  @winners[key] = Entry { key, stamp: entry.stamp, value }
+}
+
+fn Trial.expect_recovery(edit self) {
+  ring = @cluster.ring
+  @cluster.network.faults = Faults {}
+  @cluster.network.isolated.clear()
+  for id in 0..ring.nodes { @cluster.restart(id) }
+  @cluster.wait(time_limit)
+
+  for arc in ring.split(ring.all_keys()) { @cluster.start_repair(ring.owners(arc.from)[0], arc) }
+  @cluster.wait(10)
+  for node in @cluster.nodes {
+    expect node.replica.joined.is_empty()
+    expect node.replica.store.segments.all(segment => segment.label == :repaired)
+    for _, record in node.history { expect record.outcome is not none }
+  }
+
+  for key in 0..ring.keys {
+    for owner in ring.owners(key) {
+      expect @cluster.nodes[owner].replica.read(key) == @winners.get(key)?.value
+    }
+  }
+}
+
+// Does one random thing to a random owner of a random key. With so few keys, they often collide.
+fn Trial.act(edit self, edit rng: random.Rng) {
+  ring = @cluster.ring
+  key = rng.below(ring.keys)
+  id = ring.owners(key)[rng.below(ring.owners_per_key)]
+  if @cluster.down.has(id) { return @cluster.restart(id) }
+
+  match rng.below(20) {
+    0..=3 => @write(id, key, "v{@cluster.now}")
+    4..=6 => @write(id, key, none)
+    7..=9 => @cluster.start_repair(id, ring.split(KeyRange { from: key, to: ring.keys })[0])
+    10 => @cluster.crash(id)
+    11 => @cluster.skews[id] = i32(rng.between(-50, 50))
+    // A short spell of long delays leaves stragglers that arrive several sessions later.
+    12 => @cluster.network.faults = Faults { drop: 10, duplicate: 50, delay: 150 }
+    13..=15 => @cluster.network.faults = Faults { drop: rng.below(30), duplicate: 20, delay: 2 }
+    else => @cluster.wait(rng.below(15))
+  }
+}
+
+test "whatever fails, a later repair brings every owner the winning writes" (seed: Int) {
+  set_time_limit(120s)
+  var rng = random.new(seed)
+  nodes = rng.between(1, 4)
+  ring = Ring { nodes, owners_per_key: rng.between(1, nodes), keys: rng.between(nodes, 6) }
+  var trial = Trial { cluster: Cluster(ring, seed) }
+  for _ in 0..200 { trial.act(edit rng) }
+  trial.expect_recovery()
+}
+
+test "any node may crash at any tick of a session, while writes go on" {
+  var trial = Trial { cluster: Cluster(Ring { nodes: 3, owners_per_key: 3, keys: 9 }, 1) }
+  trial.cluster.network.faults = Faults { drop: 100 }
+  for id in 0..3 { trial.write(id, id, "only on n{id}") }
+  trial.write(1, 0, none)
+  trial.cluster.network.faults = Faults {}
+
+  trial.cluster.start_repair(0, KeyRange { from: 0, to: 3 })
+  for tick in 0..each(0..10) { trial.write(tick % 3, 1, "during {tick}") }
+  trial.cluster.crash(each(0..3))
+  trial.cluster.wait(each(0, 15, time_limit + 1))
+  trial.expect_recovery()
+}
