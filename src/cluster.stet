@@ -49,6 +49,13 @@ pub fn Cluster.start_repair(edit self, id: NodeId, range: KeyRange) {
   @finish_step(id)
 }
 
+pub fn Cluster.merge_all(edit self, id: NodeId) {
+  require not @down.has(id)
+
+  @nodes[id].merge_all()
+  @audit.observe_merge(id, @nodes[id].replica.store.segments)
+}
+
 pub fn Cluster.crash(edit self, id: NodeId) {
   @down.add(id)
   @nodes[id].crash()
@@ -77,6 +84,8 @@ fn Cluster.tick(edit self) {
     if @down.has(id) { continue }
     @nodes[id].tick(@now)
     @finish_step(id)
+    @nodes[id].merge_in_background(@now)
+    @audit.observe_merge(id, @nodes[id].replica.store.segments)
   }
 }
 

@@ -55,6 +55,7 @@ fn Trial.act(edit self, edit rng: random.Rng) {
     // A short spell of long delays leaves stragglers that arrive several sessions later.
     12 => @cluster.network.faults = Faults { drop: 10, duplicate: 50, delay: 150 }
     13..=15 => @cluster.network.faults = Faults { drop: rng.below(30), duplicate: 20, delay: 2 }
+    16 => @cluster.merge_all(id)
     else => @cluster.wait(rng.below(15))
   }
 }
@@ -80,5 +81,17 @@ test "any node may crash at any tick of a session, while writes go on" {
   for tick in 0..each(0..10) { trial.write(tick % 3, 1, "during {tick}") }
   trial.cluster.crash(each(0..3))
   trial.cluster.wait(each(0, 15, time_limit + 1))
+  trial.expect_recovery()
+}
+
+test "merging keeps up with writes, even while a session is stuck" {
+  var trial = Trial { cluster: Cluster(Ring { nodes: 2, owners_per_key: 2, keys: 180 }, 1) }
+  trial.write(0, 0, "pending")
+  trial.cluster.crash(1)
+  trial.cluster.start_repair(0, KeyRange { from: 0, to: 90 })
+  for key in 0..180 { trial.write(0, key, "new") }
+
+  segments = trial.cluster.nodes[0].replica.store.segments
+  expect segments.size < 20 and segments.any(segment => segment.label is :pending(_))
   trial.expect_recovery()
 }

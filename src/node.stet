@@ -2,20 +2,23 @@
 // and handed messages, and what it sends waits in its outbox until its changes are on disk.
 import ./differences { versions_of }
 import ./entry { Entry, Key, NodeId }
+import ./merging
 import ./message { Envelope, Message }
 import ./replica { Replica }
 import ./ring { KeyRange, Ring }
-import ./segment { SessionId, keeps }
+import ./segment { SegmentId, SessionId, keeps }
 import ./session { Outcome, Reply, Request, Session }
 
 // These are in ticks.
 pub const retry_interval = 10
 pub const time_limit = 200
+const merge_time = 3
 
 // What a coordinator saves about a session. Once it has an outcome, that never changes.
 pub data Record { range: KeyRange, started: Int, outcome: Outcome? = none }
 
 type Running { session: Session, resend_at: Int }
+type Merge { inputs: List<SegmentId>, done_at: Int }
 
 pub type Node {
   id: NodeId,
@@ -24,6 +27,7 @@ pub type Node {
   // The sessions that this node has coordinated. This is on disk, and the fields below it aren't.
   pub readonly history: Map<SessionId, Record> = Map(),
   running: Map<SessionId, Running> = Map(),
+  merge: Merge? = none,
   outbox: List<Envelope> = [],
 }
 
@@ -82,6 +86,23 @@ pub fn Node.tick(edit self, now: Int) {
   if now % retry_interval == 0 {
     for id in @replica.joined.keys() { @send(id.coordinator, :ask_outcome(id)) }
   }
+}
+
+// Call this for every tick. If a session takes one of a merge's inputs meanwhile, the session wins,
+// and the merge is dropped.
+pub fn Node.merge_in_background(edit self, now: Int) {
+  if @merge is some(merge) {
+    if now < merge.done_at { return }
+    _ = @replica.merge(merge.inputs)
+  }
+
+  @merge = merging.choose(@replica.store.segments)
+    .map(inputs => Merge { inputs, done_at: now + merge_time })
+}
+
+// Leaves one segment for each label, at once.
+pub fn Node.merge_all(edit self) {
+  for inputs in merging.choose_all(@replica.store.segments) { _ = @replica.merge(inputs) }
 }
 
 // Loses everything that isn't on disk.

@@ -94,3 +94,14 @@ test "of two sessions for one range, the one that finds it taken fails" {
   expect nodes[0].history[winner].outcome is some(:committed(_))
   expect nodes[2].history[loser].outcome == :failed(:busy(0))
 }
+
+test "a merge that's under way is dropped when a session takes its input" {
+  var nodes = List.filled_by(3, id => Node(id, three_nodes))
+  for key in [1, 20, 21, 22] { _ = nodes[0].write(key, key, "tea") }
+  nodes[0].merge_in_background(0)
+  id = nodes[0].start_repair(0, first_arc)
+  _ = exchange(edit nodes, sent => sent.message is :reply(_, _))
+
+  nodes[0].merge_in_background(merge_time)
+  expect labels(nodes)[0] == [:unrepaired, :unrepaired, :unrepaired, :pending(id)]
+}
