@@ -1,5 +1,5 @@
 // Segments, their labels, and the terms in which the claims about them are written.
-import ./entry { Entry, NodeId }
+import ./entry { Entry, NodeId, Version }
 import ./run { Run }
 
 pub data SessionId { coordinator: NodeId, number: Int }
@@ -25,5 +25,23 @@ pub spec fn holds(segments: [Segment], label: Label, entry: Entry) -> Bool {
 pub spec fn keeps(segments: [Segment], label: Label, entry: Entry) -> Bool {
   any segment in segments {
     segment.label == label and segment.run.entries.any(own => own.covers(entry))
+  }
+}
+
+// Some segment, whatever its label, has a value that this deletion marker hides.
+pub spec fn has_older_value(segments: [Segment], marker: Version) -> Bool {
+  any segment in segments {
+    any entry in segment.run.entries {
+      entry.key == marker.key and entry.value is not none and entry.stamp.is_before(marker.stamp)
+    }
+  }
+}
+
+// Some segment that isn't repaired has this very marker.
+pub spec fn awaits_repair(segments: [Segment], marker: Version) -> Bool {
+  any segment in segments {
+    segment.label != :repaired and any entry in segment.run.entries {
+      entry.key == marker.key and entry.stamp == marker.stamp
+    }
   }
 }

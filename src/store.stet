@@ -1,9 +1,14 @@
 // One node's segments. Each method is one atomic change to the disk, as when a real engine writes
 // its new files and then switches its manifest to them.
-import ./entry { Entry, Key }
+import ./entry { Entry, Key, Version }
 import ./ring { KeyRange }
 import ./run { Run }
-import ./segment { Label, Segment, SegmentId, SessionId, holds, keeps }
+import ./segment {
+  Label, Segment, SegmentId, SessionId, awaits_repair, has_older_value, holds, keeps,
+}
+
+// Why an owner doesn't agree to a deletion marker being purged yet.
+pub type Objection = not_repaired | older_value
 
 pub type Store { pub readonly segments: List<Segment> = [], last_id: SegmentId = 0 }
 
@@ -165,6 +170,60 @@ pub fn Store.promote(edit self, session: SessionId) {
   @remove(:pending(session), _ => true)
   @remove(:unrepaired, entry => agreed.covers(entry))
   @add(:repaired, agreed)
+}
+
+pub fn Store.repaired_markers(self, range: KeyRange) -> List<Version> {
+  claim every marker in result {
+    holds(@segments, :repaired, Entry { key: marker.key, stamp: marker.stamp, value: none })
+  }
+
+  @select(:repaired, entry => entry.is_marker() and range.has(entry.key))
+    .map(entry => entry.version())
+}
+
+// Only ask about a marker that's repaired on some node. Its session then committed, so this owner
+// has it pending until it hears that. If it's nowhere here, it was purged or overwritten.
+pub fn Store.objection(self, marker: Version) -> Objection? {
+  claim (result is none)
+    == not (awaits_repair(@segments, marker) or has_older_value(@segments, marker))
+
+  if @segments.any(
+    segment => segment.label != :repaired
+      and segment.run.get(marker.key) is some(own)
+      and own.stamp == marker.stamp
+  ) {
+    return :not_repaired
+  }
+
+  if @segments.any(
+    segment => segment.run.get(marker.key) is some(own)
+      and not own.is_marker()
+      and own.stamp.is_before(marker.stamp)
+  ) {
+    return :older_value
+  }
+
+  none
+}
+
+// Removes these deletion markers, apart from any that this node itself objects to.
+pub fn Store.purge(edit self, markers: [Version]) {
+  claim every label: Label, entry: Entry {
+    if holds(@segments, label, entry) { holds(old @segments, label, entry) }
+  }
+
+  // Only repaired markers that were asked for go, and none that was hiding a value.
+  claim every label: Label, entry: Entry {
+    if holds(old @segments, label, entry) and not holds(@segments, label, entry) {
+      label == :repaired
+        and entry.value is none
+        and markers.has(entry.version())
+        and not has_older_value(old @segments, entry.version())
+    }
+  }
+
+  doomed = Set.of(markers.filter(marker => @objection(marker) is none))
+  @remove(:repaired, entry => entry.is_marker() and doomed.has(entry.version()))
 }
 
 fn Store.select(self, label: Label, is_wanted: fn(Entry) -> Bool) -> List<Entry> {

@@ -80,3 +80,26 @@ test "promotion keeps newer writes unrepaired, and drops obsolete ones" {
     (:repaired, [value(1, 7), marker(2, 6)]),
   ]
 }
+
+test "a marker can be purged once it's repaired, and the value under it is merged away" {
+  all_keys = KeyRange { from: 0, to: 10 }
+  deletion = marker(1, 2).version()
+  var store = Store {}
+  store.add_unrepaired([value(1, 1), value(2, 1)])
+  store.split_out(first, all_keys)
+  store.promote(first)
+
+  store.add_unrepaired([marker(1, 2)])
+  store.split_out(second, all_keys)
+  expect store.objection(deletion) == :not_repaired and store.repaired_markers(all_keys).is_empty()
+
+  store.promote(second)
+  expect store.objection(deletion) == :older_value
+  store.purge([deletion])
+  expect store.repaired_markers(all_keys) == [deletion]
+
+  expect store.merge(store.segments.map(segment => segment.id))
+  expect store.objection(deletion) is none
+  store.purge([deletion, value(2, 1).version()])
+  expect store.contents() == [(:repaired, [value(2, 1)])]
+}
