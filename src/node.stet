@@ -49,7 +49,7 @@ pub fn Node.write(edit self, wall_time: Int, key: Key, take value: Text?) -> Ent
 }
 
 pub fn Node.start_repair(edit self, now: Int, range: KeyRange) -> SessionId {
-  require @ring.split(range).size == 1
+  require @ring.is_in_one_arc(range)
 
   // The record is saved before anything is sent, so a restart can't use the number again.
   id = SessionId { coordinator: @id, number: @history.size + 1 }

@@ -40,6 +40,10 @@ pub fn Ring.owners(self, key: Key) -> List<NodeId> {
   List.filled_by(@owners_per_key, step => (first + step) % @nodes)
 }
 
+pub fn Ring.is_in_one_arc(self, range: KeyRange) -> Bool {
+  @arc_of(range.from) == @arc_of(range.to - 1)
+}
+
 // Cuts a range where arcs meet, so that all the keys of a piece have the same owners.
 pub fn Ring.split(self, range: KeyRange) -> List<KeyRange> {
   var pieces = List<KeyRange>()
