@@ -1,5 +1,6 @@
 // What nodes send each other. Any message may be lost, repeated or late.
-import ./entry { Entry, NodeId }
+import ./entry { Entry, NodeId, Version }
+import ./ring { KeyRange }
 import ./segment { SessionId }
 import ./session { Reply, Request }
 
@@ -10,5 +11,7 @@ pub type Message =
   | ask_outcome(SessionId)
   | commit(SessionId)
   | abort(SessionId)
+  | ask_purge(arc: KeyRange, markers: List<Version>)
+  | allow_purge(arc: KeyRange, markers: List<Version>)
 
 pub data Envelope { from: NodeId, to: NodeId, message: Message }

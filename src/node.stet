@@ -1,12 +1,13 @@
 // The rules that each node follows. A node uses no clock or network of its own: it's told the time
 // and handed messages, and what it sends waits in its outbox until its changes are on disk.
 import ./differences { versions_of }
-import ./entry { Entry, Key, NodeId }
+import ./entry { Entry, Key, NodeId, Version }
 import ./merging
 import ./message { Envelope, Message }
+import ./purge { Poll }
 import ./replica { Replica }
 import ./ring { KeyRange, Ring }
-import ./segment { SegmentId, SessionId, keeps }
+import ./segment { SegmentId, SessionId, awaits_repair, has_older_value, keeps }
 import ./session { Outcome, Reply, Request, Session }
 
 // These are in ticks.
@@ -18,6 +19,7 @@ const merge_time = 3
 pub data Record { range: KeyRange, started: Int, outcome: Outcome? = none }
 
 type Running { session: Session, resend_at: Int }
+type Polling { poll: Poll, started: Int, resend_at: Int }
 type Merge { inputs: List<SegmentId>, done_at: Int }
 
 pub type Node {
@@ -27,6 +29,7 @@ pub type Node {
   // The sessions that this node has coordinated. This is on disk, and the fields below it aren't.
   pub readonly history: Map<SessionId, Record> = Map(),
   running: Map<SessionId, Running> = Map(),
+  polls: Map<KeyRange, Polling> = Map(),
   merge: Merge? = none,
   outbox: List<Envelope> = [],
 }
@@ -59,6 +62,21 @@ pub fn Node.start_repair(edit self, now: Int, range: KeyRange) -> SessionId {
   id
 }
 
+// Polls the owners of each arc in which this node has repaired markers.
+pub fn Node.start_purge(edit self, now: Int) {
+  for arc in @ring.split(@ring.all_keys()) {
+    markers = @replica.store.repaired_markers(arc)
+    if markers.is_empty() { continue }
+    @polls[arc] = Polling {
+      poll: Poll(@ring.owners(arc.from), markers),
+      started: now,
+      resend_at: now,
+    }
+
+    @send_poll(now, arc)
+  }
+}
+
 pub fn Node.receive(edit self, now: Int, from: NodeId, take message: Message) {
   match take message {
     :write(entry) => @replica.accept_copy(entry)
@@ -69,10 +87,12 @@ pub fn Node.receive(edit self, now: Int, from: NodeId, take message: Message) {
     :ask_outcome(id) => @tell_outcome(id, from)
     :commit(id) => @replica.commit(id)
     :abort(id) => @replica.abort(id)
+    :ask_purge(arc, markers) => @send(from, :allow_purge(arc, allowed(@replica, markers)))
+    :allow_purge(arc, markers) => @receive_allowed(from, arc, markers)
   }
 }
 
-// Sends again whatever hasn't been answered, and fails the sessions that have taken too long.
+// Sends again whatever hasn't been answered, and gives up on what has taken too long.
 pub fn Node.tick(edit self, now: Int) {
   for id in @running.keys() {
     if now - @history[id].started >= time_limit {
@@ -80,6 +100,11 @@ pub fn Node.tick(edit self, now: Int) {
     } else if now >= @running[id].resend_at {
       @send_requests(now, id)
     }
+  }
+
+  @polls.retain((_, polling) => now - polling.started < time_limit)
+  for arc in @polls.keys() {
+    if now >= @polls[arc].resend_at { @send_poll(now, arc) }
   }
 
   // An owner never gives up on a session by itself, since the coordinator may have committed it.
@@ -172,6 +197,32 @@ fn Node.tell_outcome(edit self, id: SessionId, to: NodeId) {
     none => {}
     some(:committed(_)) => @send(to, :commit(id))
     some(:failed(_)) => @send(to, :abort(id))
+  }
+}
+
+fn allowed(replica: Replica, markers: [Version]) -> List<Version> {
+  // An owner allows a purge only if it's done repairing the marker, and has no older value.
+  claim every marker in result {
+    not awaits_repair(replica.store.segments, marker)
+      and not has_older_value(replica.store.segments, marker)
+  }
+
+  markers.filter(marker => replica.store.objection(marker) is none)
+}
+
+fn Node.receive_allowed(edit self, from: NodeId, arc: KeyRange, markers: [Version]) {
+  edit polling = @polls.get(arc) else return
+  polling.poll.receive(from, markers)
+  if not polling.poll.silent_owners().is_empty() { return }
+
+  @replica.purge(polling.poll.approved())
+  _ = @polls.swap_remove(arc)
+}
+
+fn Node.send_poll(edit self, now: Int, arc: KeyRange) {
+  @polls[arc].resend_at = now + retry_interval
+  for owner in @polls[arc].poll.silent_owners() {
+    @send(owner, :ask_purge(arc, @polls[arc].poll.markers))
   }
 }
 

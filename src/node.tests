@@ -105,3 +105,62 @@ test "a merge that's under way is dropped when a session takes its input" {
   nodes[0].merge_in_background(merge_time)
   expect labels(nodes)[0] == [:unrepaired, :unrepaired, :unrepaired, :pending(id)]
 }
+
+fn repair(edit nodes: List<Node>) {
+  _ = nodes[0].start_repair(0, first_arc)
+  exchange_all(edit nodes)
+}
+
+// Has n0 purge what it may, and returns whether it has emptied its store.
+fn purge_empties_n0(edit nodes: List<Node>) -> Bool {
+  nodes[0].start_purge(0)
+  exchange_all(edit nodes)
+  nodes[0].replica.store.segments.is_empty()
+}
+
+test "a marker stays while any owner holds the value under it" {
+  var nodes = nodes_that_differ()
+  repair(edit nodes)
+  _ = nodes[0].write(2, 1, none)
+  repair(edit nodes)
+  for id in 0..3 {
+    expect not purge_empties_n0(edit nodes)
+    nodes[id].merge_all()
+  }
+
+  expect purge_empties_n0(edit nodes)
+}
+
+test "a marker stays until every owner has heard that it's repaired" {
+  var nodes = List.filled_by(3, id => Node(id, three_nodes))
+  _ = nodes[0].write(1, 1, none)
+  expect not purge_empties_n0(edit nodes)
+
+  _ = nodes[0].start_repair(0, first_arc)
+  late = exchange(edit nodes, sent => sent.to == 2 and sent.message is :commit(_))
+  expect not purge_empties_n0(edit nodes)
+
+  hand_over(edit nodes, late[0])
+  expect purge_empties_n0(edit nodes)
+}
+
+test "replaying every old message doesn't bring back a purged value" {
+  var nodes = List.filled_by(3, id => Node(id, three_nodes))
+  _ = nodes[1].write(1, 1, "tea")
+  var stragglers = nodes[1].take_outbox()
+  _ = nodes[0].start_repair(0, first_arc)
+  _ = exchange(edit nodes, sent => {
+    stragglers.push(sent)
+    false
+  })
+
+  _ = nodes[0].write(2, 1, none)
+  repair(edit nodes)
+  for edit node in nodes { node.merge_all() }
+  for edit node in nodes { node.start_purge(0) }
+  exchange_all(edit nodes)
+
+  for envelope in stragglers { hand_over(edit nodes, envelope) }
+  repair(edit nodes)
+  expect labels(nodes) == [[], [], []]
+}

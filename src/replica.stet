@@ -1,6 +1,6 @@
 // A node's part as an owner of keys: it takes writes, and holds ranges for repair sessions.
 // Every field is on disk except `buffer`.
-import ./entry { Entry, Key, NodeId, Stamp }
+import ./entry { Entry, Key, NodeId, Stamp, Version }
 import ./ring { KeyRange }
 import ./run { Run }
 import ./segment { Label, SegmentId, SessionId, holds, keeps }
@@ -68,6 +68,8 @@ pub fn Replica.flush(edit self) {
 }
 
 pub fn Replica.merge(edit self, ids: [SegmentId]) -> Bool { @store.merge(ids) }
+
+pub fn Replica.purge(edit self, markers: [Version]) { @store.purge(markers) }
 
 pub fn Replica.crash(edit self) { @buffer.clear() }
 
