@@ -2,12 +2,15 @@
 // message, and nothing that a node believes.
 import ./entry { Entry, Key, NodeId, Stamp, Version }
 import ./ring { Ring }
-import ./segment { Segment }
+import ./segment { Label, Segment }
 
 pub table Breach    | text: Str {
   repaired_too_soon | "labeled repaired before every owner had received it"
   mixed_labels      | "moved to another label by a merge"
   lost              | "lost"
+  purged_too_soon   | "purged before every owner had repaired its marker"
+  purged_over_value | "purged while an owner still held an older value"
+  came_back         | "brought back after its marker was purged"
 }
 
 pub data Violation { breach: Breach, node: NodeId, key: Key }
@@ -16,9 +19,18 @@ type Disk {
   segments: List<Segment> = [],
   // Every write that has ever been on this disk.
   received: Set<Version> = Set(),
+  // Every deletion marker that has ever been repaired on it.
+  repaired_markers: Set<Version> = Set(),
 }
 
-pub type Audit { ring: Ring, disks: List<Disk> }
+pub type Audit {
+  ring: Ring,
+  disks: List<Disk>,
+  // The newest marker that any node has purged, for each key.
+  purged: Map<Key, Stamp> = Map(),
+  // How many times a node has purged a marker.
+  pub readonly purges: Int = 0,
+}
 
 pub fn Audit.new(ring: Ring) -> Audit { Audit { ring, disks: List.filled(ring.nodes, Disk {}) } }
 
@@ -26,21 +38,18 @@ pub fn Audit.new(ring: Ring) -> Audit { Audit { ring, disks: List.filled(ring.no
 pub fn Audit.observe(edit self, node: NodeId, segments: [Segment]) fails Violation {
   (removed, added) = @record(node, segments) else return
   for segment in added {
-    for entry in segment.run.entries {
-      @disks[node].received.add(entry.version())
-      if segment.label == :repaired
-          and not @all_owners(entry.key, disk => disk.received.has(entry.version())) {
-        fail Violation { breach: :repaired_too_soon, node, key: entry.key }
-      }
-    }
+    for entry in segment.run.entries { @check_arrival(node, segment.label, entry) }
   }
 
+  still_repaired = added.filter(segment => segment.label == :repaired)
+  newest_first = segments.reversed()
   for segment in removed {
-    // Repaired data never goes back to another label.
-    heirs =
-      segments.filter(heir => segment.label != :repaired or heir.label == :repaired).reversed()
     for entry in segment.run.entries {
-      if not has_as_new(heirs, entry) { fail Violation { breach: :lost, node, key: entry.key } }
+      if segment.label == :repaired {
+        if not has_exactly(still_repaired, entry) { @check_purge(node, entry) }
+      } else if not has_as_new(newest_first, entry) {
+        fail Violation { breach: :lost, node, key: entry.key }
+      }
     }
   }
 }
@@ -63,11 +72,46 @@ pub fn Audit.observe_merge(edit self, node: NodeId, segments: [Segment]) fails V
   for output in outputs {
     alike = inputs.filter(input => input.label == output.label)
     for entry in output.run.entries {
-      if not alike.any(input => input.run.get(entry.key) == entry) {
+      if not has_exactly(alike, entry) {
         fail Violation { breach: :mixed_labels, node, key: entry.key }
       }
     }
   }
+}
+
+fn Audit.check_arrival(edit self, node: NodeId, label: Label, entry: Entry) fails Violation {
+  if @purged.get(entry.key) is some(deletion) and is_older_value(entry, deletion) {
+    fail Violation { breach: :came_back, node, key: entry.key }
+  }
+
+  @disks[node].received.add(entry.version())
+  if label != :repaired { return }
+  if not @all_owners(entry.key, disk => disk.received.has(entry.version())) {
+    fail Violation { breach: :repaired_too_soon, node, key: entry.key }
+  }
+
+  if entry.value is none { @disks[node].repaired_markers.add(entry.version()) }
+}
+
+// Outside a merge, a purge is the only way for a repaired entry to go.
+fn Audit.check_purge(edit self, node: NodeId, marker: Entry) fails Violation {
+  key = marker.key
+  if marker.value is not none { fail Violation { breach: :lost, node, key } }
+  if not @all_owners(key, disk => disk.repaired_markers.has(marker.version())) {
+    fail Violation { breach: :purged_too_soon, node, key }
+  }
+
+  for owner in @ring.owners(key) {
+    if @disks[owner].segments.any(
+      segment => segment.run.get(key) is some(own) and is_older_value(own, marker.stamp)
+    ) {
+      fail Violation { breach: :purged_over_value, node, key }
+    }
+  }
+
+  @purges += 1
+  edit newest = @purged.get_or_insert(key, marker.stamp)
+  if rank(newest) < rank(marker.stamp) { newest = marker.stamp }
 }
 
 // Returns the segments that have gone from a disk and those that are new, or none if it's the same.
@@ -101,4 +145,12 @@ fn has_as_new(segments: [Segment], entry: Entry) -> Bool {
   segments.any(
     segment => segment.run.get(entry.key) is some(own) and rank(own.stamp) >= rank(entry.stamp)
   )
+}
+
+fn has_exactly(segments: [Segment], entry: Entry) -> Bool {
+  segments.any(segment => segment.run.get(entry.key) == entry)
+}
+
+fn is_older_value(entry: Entry, than: Stamp) -> Bool {
+  entry.value is not none and rank(entry.stamp) < rank(than)
 }

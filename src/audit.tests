@@ -1,7 +1,6 @@
 // The audit is shown disks that break each rule, since the nodes never give it one.
 import ./run { Run }
-import ./samples { value }
-import ./segment { Label }
+import ./samples { marker, value }
 
 fn new_audit() -> Audit { Audit(Ring { nodes: 2, owners_per_key: 2, keys: 10 }) }
 
@@ -40,6 +39,37 @@ test "a merge may not mix labels or lose an entry" {
   expect mixing.observe_merge(0, [mixed]) fails Violation { breach: :mixed_labels, .. }
   expect audit.observe_merge(0, [made(2, :repaired, [value(1, 1)])]) fails Violation {
     breach: :lost,
+    ..,
+  }
+}
+
+// Both nodes have had a marker for key 1, and n0 has repaired it. n1 now has these segments.
+fn audit_before_purge(on_n1: [Segment]) -> Audit {
+  var audit = new_audit()
+  for node in 0..2 { audit.observe(node, [made(1, :unrepaired, [marker(1, 5)])]) }
+  audit.observe(0, [made(2, :repaired, [marker(1, 5)])])
+  audit.observe(1, on_n1)
+  audit
+}
+
+test "a purge has to wait for every owner to repair the marker" {
+  var audit = audit_before_purge([made(2, :unrepaired, [marker(1, 5)])])
+  expect audit.observe(0, []) fails Violation { breach: :purged_too_soon, .. }
+}
+
+test "a purge has to wait for every owner to drop the older value" {
+  var audit =
+    audit_before_purge([made(2, :repaired, [marker(1, 5)]), made(3, :unrepaired, [value(1, 4)])])
+  expect audit.observe(0, []) fails Violation { breach: :purged_over_value, .. }
+}
+
+test "after a purge, only newer values may arrive" {
+  var audit = audit_before_purge([made(2, :repaired, [marker(1, 5)])])
+  for node in 0..2 { audit.observe(node, []) }
+  expect audit.purges == 2
+  audit.observe(0, [made(3, :unrepaired, [value(1, 6)])])
+  expect audit.observe(1, [made(3, :unrepaired, [value(1, 4)])]) fails Violation {
+    breach: :came_back,
     ..,
   }
 }

@@ -14,7 +14,7 @@ pub type Cluster {
   pub network: Network,
   // How many ticks ahead each node's clock is, which affects only the stamps of its writes.
   pub skews: List<i32>,
-  audit: Audit,
+  pub readonly audit: Audit,
 }
 
 pub fn Cluster.new(ring: Ring, seed: Int) -> Cluster {
@@ -46,6 +46,13 @@ pub fn Cluster.start_repair(edit self, id: NodeId, range: KeyRange) {
   require not @down.has(id)
 
   _ = @nodes[id].start_repair(@now, range)
+  @finish_step(id)
+}
+
+pub fn Cluster.start_purge(edit self, id: NodeId) {
+  require not @down.has(id)
+
+  @nodes[id].start_purge(@now)
   @finish_step(id)
 }
 

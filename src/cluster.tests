@@ -1,5 +1,5 @@
 // Whole clusters under faults. The audit checks every step of these runs. At the end of each, the
-// cluster is healed and repaired, and has to agree with a plain map of the writes.
+// cluster is healed, repaired and purged, and has to agree with a plain map of the writes.
 import random
 import ./network { Faults }
 import ./node { time_limit }
@@ -32,6 +32,19 @@ fn Trial.expect_recovery(edit self) {
     for _, record in node.history { expect record.outcome is not none }
   }
 
+  for id in 0..ring.nodes {
+    @cluster.merge_all(id)
+    @cluster.start_purge(id)
+  }
+
+  @cluster.wait(10)
+  for id, node in @cluster.nodes {
+    live =
+      @winners.values().filter(entry => entry.value is not none and ring.owners(entry.key).has(id))
+    expect node.replica.store.segments.flat_map(segment => segment.run.entries)
+      == live.sorted_by(entry => entry.key)
+  }
+
   for key in 0..ring.keys {
     for owner in ring.owners(key) {
       expect @cluster.nodes[owner].replica.read(key) == @winners.get(key)?.value
@@ -46,7 +59,7 @@ fn Trial.act(edit self, edit rng: random.Rng) {
   id = ring.owners(key)[rng.below(ring.owners_per_key)]
   if @cluster.down.has(id) { return @cluster.restart(id) }
 
-  match rng.below(20) {
+  match rng.below(26) {
     0..=3 => @write(id, key, "v{@cluster.now}")
     4..=6 => @write(id, key, none)
     7..=9 => @cluster.start_repair(id, ring.split(KeyRange { from: key, to: ring.keys })[0])
@@ -55,7 +68,8 @@ fn Trial.act(edit self, edit rng: random.Rng) {
     // A short spell of long delays leaves stragglers that arrive several sessions later.
     12 => @cluster.network.faults = Faults { drop: 10, duplicate: 50, delay: 150 }
     13..=15 => @cluster.network.faults = Faults { drop: rng.below(30), duplicate: 20, delay: 2 }
-    16 => @cluster.merge_all(id)
+    16..=17 => @cluster.merge_all(id)
+    18..=20 => @cluster.start_purge(id)
     else => @cluster.wait(rng.below(15))
   }
 }
