@@ -11,7 +11,7 @@ const buffer_capacity = 16
 pub type Replica {
   pub readonly store: Store = Store(),
   // Copies of other nodes' writes, which nobody has been promised. A crash loses them.
-  buffer: List<Entry> = [],
+  pub readonly buffer: List<Entry> = [],
   // The latest time in any stamp that has been saved here.
   clock: Int = 0,
   // The time of the latest deletion marker that has been repaired here. Copies from that time or

@@ -1,0 +1,215 @@
+// What an operator sees. This reads every node's disk, even if the node is down.
+import unicode
+import ./cluster { Cluster }
+import ./entry { Key, NodeId, Version }
+import ./node { Record }
+import ./segment { Label, Segment, SessionId }
+
+pub fn sessions(cluster: Cluster) -> Text {
+  var records = List<(SessionId, Record)>()
+  for node in cluster.nodes {
+    for id, record in node.history { records.push((id, record)) }
+  }
+
+  records.sort_by(((_, record)) => record.started)
+  committed = records.count(((_, record)) => record.outcome is some(:committed(_)))
+  failed = records.count(((_, record)) => record.outcome is some(:failed(_)))
+  section(
+    "Sessions: {committed} committed, {failed} failed, {records.size - committed - failed} undecided",
+    ["session", "keys", "started", "outcome"],
+    records.map(((id, record)) => [
+      "{id}",
+      "{record.range}",
+      "{record.started}",
+      outcome_text(cluster, id, record),
+    ]),
+  )
+}
+
+fn outcome_text(cluster: Cluster, id: SessionId, record: Record) -> Text {
+  outcome = record.outcome else {
+    return if cluster.down.has(id.coordinator) {
+      "undecided: n{id.coordinator} is down"
+    } else {
+      "undecided: running"
+    }
+  }
+
+  text: Text = match outcome {
+    :committed(totals) => {
+      compared = Int(totals.keys_compared).with_noun("key", "keys")
+      "committed: compared {compared}, delivered {totals.entries_delivered}"
+    }
+    :failed(:busy(owner)) => "failed: n{owner} was in another session"
+    :failed(:timed_out(silent)) => "failed: no answer from {names(silent)}"
+    :failed(:coordinator_crashed) => "failed: its coordinator crashed"
+  }
+
+  unaware = cluster.ring.owners(record.range.from)
+    .filter(owner => cluster.nodes[owner].replica.joined.has(id))
+  if unaware.is_empty() { text } else { "{text} (still pending on {names(unaware)})" }
+}
+
+// The backlog is the keys for which some owner has an entry that isn't repaired.
+pub fn backlog(cluster: Cluster) -> Text {
+  var waiting = Set<Key>(), node_rows = List<List<Text>>()
+  for id, node in cluster.nodes {
+    segments = node.replica.store.segments
+    buffered = Set.of(node.replica.buffer.map(entry => entry.key))
+    unrepaired = keys_in(segments, label => label == :unrepaired)
+    pending = keys_in(segments, label => label is :pending(_))
+    repaired = keys_in(segments, label => label == :repaired)
+    waiting.add_all(buffered.union(unrepaired).union(pending))
+    node_rows.push([
+      "n{id}",
+      state(cluster, id),
+      "{buffered.size}",
+      "{unrepaired.size}",
+      "{pending.size}",
+      "{repaired.size}",
+    ])
+  }
+
+  keys = waiting.keys().sorted()
+  var arc_rows = List<List<Text>>()
+  for arc in cluster.ring.split(cluster.ring.all_keys()) {
+    count = keys.partition_point(key => key < arc.to) - keys.partition_point(key => key < arc.from)
+    if count > 0 {
+      arc_rows.push(["{arc}", names(cluster.ring.owners(arc.from)), "{count}"])
+    }
+  }
+
+  section(
+    "Backlog: {keys.size.with_noun("key", "keys")} to repair",
+    ["keys", "owners", "to repair"],
+    arc_rows,
+  )
+    + section(
+      "Keys on each node:",
+      ["node", "state", "buffered", "unrepaired", "pending", "repaired"],
+      node_rows,
+    )
+}
+
+fn keys_in(segments: [Segment], is_counted: fn(Label) -> Bool) -> Set<Key> {
+  var keys = Set<Key>()
+  for segment in segments {
+    if not is_counted(segment.label) { continue }
+    for entry in segment.run.entries { keys.add(entry.key) }
+  }
+
+  keys
+}
+
+fn state(cluster: Cluster, id: NodeId) -> Text {
+  if cluster.down.has(id) {
+    "down"
+  } else if cluster.network.isolated.has(id) {
+    "isolated"
+  } else {
+    "up"
+  }
+}
+
+type Sighting { holders: List<NodeId> = [], is_repaired: Bool = false }
+
+pub fn markers(cluster: Cluster) -> Text {
+  var sightings = Map<Version, Sighting>()
+  for id, node in cluster.nodes {
+    for segment in node.replica.store.segments {
+      for entry in segment.run.entries {
+        if not entry.is_marker() { continue }
+        edit sighting = sightings.get_or_insert(entry.version(), Sighting {})
+        sighting.holders.push_unique(id)
+        if segment.label == :repaired { sighting.is_repaired = true }
+      }
+    }
+  }
+
+  var rows = List<List<Text>>(), purgeable = 0
+  for marker in sightings.keys().sorted_by(marker => (marker.key, marker.stamp.time)) {
+    sighting = sightings[marker]
+    obstacle: Text? = if sighting.is_repaired {
+      obstacle_to_purge(cluster, marker)
+    } else {
+      "it isn't repaired"
+    }
+
+    if obstacle is none { purgeable += 1 }
+    verdict = obstacle.map(reason => "no: {reason}") else "yes"
+    rows.push(["{marker.key}", "{marker.stamp.time}", names(sighting.holders), verdict])
+  }
+
+  section(
+    "Deletion markers: {purgeable} of {rows.size} can be purged",
+    ["key", "deleted", "held by", "can be purged"],
+    rows,
+  )
+}
+
+// Why a poll about a repaired marker wouldn't approve it now.
+fn obstacle_to_purge(cluster: Cluster, marker: Version) -> Text? {
+  owners = cluster.ring.owners(marker.key)
+  for owner in owners {
+    match cluster.nodes[owner].replica.store.objection(marker) {
+      some(:not_repaired) => return "n{owner} hasn't repaired it"
+      some(:older_value) => return "n{owner} holds an older value"
+      none => {}
+    }
+  }
+
+  for owner in owners {
+    is_cut_off = owners.size > 1 and cluster.network.isolated.has(owner)
+    if cluster.down.has(owner) or is_cut_off { return "n{owner} is {state(cluster, owner)}" }
+  }
+
+  none
+}
+
+pub fn segments(cluster: Cluster) -> Text {
+  var rows = List<List<Text>>()
+  for id, node in cluster.nodes {
+    for segment in node.replica.store.segments {
+      entries = segment.run.entries
+      label: Text = if segment.label is :pending(session) {
+        "pending {session}"
+      } else {
+        "{segment.label}"
+      }
+
+      keys = "{entries[0].key}..{entries[entries.size - 1].key + 1}"
+      rows.push(["n{id}", "{segment.id}", label, keys, "{entries.size}"])
+    }
+  }
+
+  section("Segments: {rows.size}", ["node", "segment", "label", "keys", "entries"], rows)
+}
+
+// What each of a key's owners has for it.
+pub fn read(cluster: Cluster, key: Key) -> Text {
+  answers = cluster.ring.owners(key).map(owner => {
+    if cluster.down.has(owner) { return "n{owner} is down" }
+    cluster.nodes[owner].replica.read(key).map(value => "n{owner} has \"{value}\"")
+      else "n{owner} has nothing"
+  })
+
+  "Key {key}: {answers.join(", ")}\n"
+}
+
+pub fn status(cluster: Cluster) -> Text {
+  network = cluster.network
+  "Tick {cluster.now}: {network.sent} messages sent, {network.lost} dropped, {cluster.audit.purges} markers purged\n"
+    + sessions(cluster)
+    + backlog(cluster)
+    + markers(cluster)
+}
+
+fn names(nodes: [NodeId]) -> Text { nodes.map(node => "n{node}").join(" ") }
+
+fn section(title: Str, headings: List<Text>, take rows: List<List<Text>>) -> Text {
+  var text = "{title}\n"
+  if rows.is_empty() { return text }
+  rows.insert(0, headings)
+  for line in unicode.format_table(rows, []).lines() { text.add("  {line}\n") }
+  text
+}
