@@ -1,0 +1,38 @@
+fn command(line: Str) -> Command { parse(line).lines[0].command }
+
+fn problem(text: Str) -> Text {
+  _ = parse(text) catch bad { return "{bad.number}: {bad.problem}" }
+  "none"
+}
+
+test "a script may begin by describing its cluster" {
+  script = parse("# A comment.\n\ncluster nodes=2 keys=8 seed=-4\n  wait 3\n")
+  expect script.ring == Ring { nodes: 2, owners_per_key: 2, keys: 8 } and script.seed == -4
+  expect script.lines == [Line { number: 4, command: :wait(3) }]
+}
+
+test command {
+  "put 7 tea"           => :write(KeyRange { from: 7, to: 8 }, "tea", none)
+  "put 7 on on n1"      => :write(KeyRange { from: 7, to: 8 }, "on", 1)
+  "delete 0..100 on n2" => :write(KeyRange { from: 0, to: 100 }, none, 2)
+  "repair on n1"        => :repair(none, 1)
+  "purge"               => :purge(none)
+  "skew n0 -5"          => :skew(0, -5)
+  "network delay=4"     => :network(Faults { drop: 0, duplicate: 0, delay: 4 })
+  "markers"             => :show(:markers)
+}
+
+test problem {
+  "wait 1\nput 1"            => `2: "put 1" isn't a command, or has the wrong arguments`
+  "status on n1"             => `1: "status on n1" isn't a command, or has the wrong arguments`
+  "get 100"                  => `1: expected a number from 0 to 99, not "100"`
+  "repair 5..5"              => `1: expected a number from 6 to 100, not "5"`
+  "crash n3"                 => `1: expected a node from n0 to n2, not "n3"`
+  "network drop=101"         => "1: drop and duplicate are percentages, from 0 to 100"
+  "network delay=0"          => "1: delay has to be from 1 to 4294967295"
+  "network loss=1"           => `1: expected one of drop, duplicate, delay, not "loss"`
+  "network drop"             => `1: expected drop=NUMBER, not "drop"`
+  "network drop=1 drop=2"    => "1: drop is given twice"
+  "cluster nodes=2 owners=3" => "1: a cluster needs 1 <= owners <= nodes <= keys"
+  "status\ncluster"          => "2: cluster has to be the first command"
+}
