@@ -27,22 +27,16 @@ pub fn sessions(cluster: Cluster) -> Text {
 }
 
 fn outcome_text(cluster: Cluster, id: SessionId, record: Record) -> Text {
-  outcome = record.outcome else {
-    return if cluster.down.has(id.coordinator) {
-      "undecided: n{id.coordinator} is down"
-    } else {
-      "undecided: running"
-    }
-  }
-
-  text: Text = match outcome {
-    :committed(totals) => {
+  text: Text = match record.outcome {
+    none if cluster.down.has(id.coordinator) => "undecided: n{id.coordinator} is down"
+    none => "undecided: running"
+    some(:committed(totals)) => {
       compared = Int(totals.keys_compared).with_noun("key", "keys")
       "committed: compared {compared}, delivered {totals.entries_delivered}"
     }
-    :failed(:busy(owner)) => "failed: n{owner} was in another session"
-    :failed(:timed_out(silent)) => "failed: no answer from {names(silent)}"
-    :failed(:coordinator_crashed) => "failed: its coordinator crashed"
+    some(:failed(:busy(owner))) => "failed: n{owner} was in another session"
+    some(:failed(:timed_out(silent))) => "failed: no answer from {names(silent)}"
+    some(:failed(:coordinator_crashed)) => "failed: its coordinator crashed"
   }
 
   unaware = cluster.ring.owners(record.range.from)

@@ -1,0 +1,69 @@
+// Carries out a script's commands on a cluster.
+import ./cluster { Cluster }
+import ./entry { NodeId }
+import ./report
+import ./ring { KeyRange }
+import ./script { Command }
+
+// Returns what to print. A command that needs a node that's down is refused, which is something
+// that happens in a cluster and not a mistake in the script.
+pub fn perform(edit cluster: Cluster, command: Command) -> Text {
+  var output = ""
+  match command {
+    :write(keys, value, on) => for piece in cluster.ring.split(keys) {
+      owner = choose_owner(cluster, piece, on, edit output) else continue
+      for key in piece.from..piece.to { _ = cluster.write(owner, key, value) }
+    }
+    :get(keys) => for key in keys.from..keys.to { output.add(report.read(cluster, key)) }
+    :repair(keys, on) => for piece in cluster.ring.split(keys else cluster.ring.all_keys()) {
+      // With a node and no keys, it repairs just what that node owns.
+      if keys is none and on is some(id) and not cluster.ring.owners(piece.from).has(id) {
+        continue
+      }
+
+      owner = choose_owner(cluster, piece, on, edit output) else continue
+      cluster.start_repair(owner, piece)
+    }
+    :merge(on) => for id in choose_nodes(cluster, on, edit output) { cluster.merge_all(id) }
+    :purge(on) => for id in choose_nodes(cluster, on, edit output) { cluster.start_purge(id) }
+    :crash(id) => cluster.crash(id)
+    :restart(id) => cluster.restart(id)
+    :isolate(id) => cluster.network.isolated.add(id)
+    :rejoin(id) => _ = cluster.network.isolated.swap_remove(id)
+    :skew(id, ticks) => cluster.skews[id] = ticks
+    :network(faults) => cluster.network.faults = faults
+    :wait(ticks) => cluster.wait(ticks)
+    :show(:status) => output = report.status(cluster)
+    :show(:sessions) => output = report.sessions(cluster)
+    :show(:backlog) => output = report.backlog(cluster)
+    :show(:markers) => output = report.markers(cluster)
+    :show(:segments) => output = report.segments(cluster)
+  }
+
+  output
+}
+
+// The named node, or else the first owner that's up. If there's none, it says why.
+fn choose_owner(cluster: Cluster, keys: KeyRange, named: NodeId?, edit output: Text) -> NodeId? {
+  owners = cluster.ring.owners(keys.from)
+  id = named else cluster.live_owner(keys.from) else {
+    output.add("Refused for keys {keys}: every owner is down\n")
+    return none
+  }
+
+  if owners.has(id) and not cluster.down.has(id) { return id }
+  output.add(
+    "Refused for keys {keys}: n{id} {if owners.has(id) { "is down" } else { "isn't an owner" }}\n"
+  )
+  none
+}
+
+// The named node, or else all that are up.
+fn choose_nodes(cluster: Cluster, named: NodeId?, edit output: Text) -> List<NodeId> {
+  id = named else return List
+    .filled_by(cluster.ring.nodes, i => NodeId(i))
+    .filter(i => not cluster.down.has(i))
+  if not cluster.down.has(id) { return [id] }
+  output.add("Refused: n{id} is down\n")
+  []
+}
