@@ -5,10 +5,12 @@ import system
 import ./cluster { Cluster }
 import ./driver
 import ./script
+import ./workload { Workload }
 
 // Simulates storage replicas that repair only what's new.
 type Options =
   | run(script: cli.File?)  // run a script, from a file or standard input
+  | simulate(Workload)      // make up a script with faults, and run it
 
 Options is cli.Cli
 
@@ -55,6 +57,8 @@ fn print(text: Str) fails Stop {
 fn carry_out(options: Options) fails Stop {
   match options {
     :run(file) => run_script(read_script(file))
+    :simulate(workload) if workload.print_script => print(workload.script())
+    :simulate(workload) => run_script(workload.script())
   }
 }
 

@@ -90,6 +90,25 @@ test "a script comes from a file, and one that can't be used exits with 2" with 
   })
 }
 
+test "a simulation that heals leaves nothing to repair or purge" (seed: Int) with scenarios {
+  with_tool(() => {
+    result = run_command("simulate --heal --keys 10 --crashes 10 --seed={seed}")
+    expect result.exit_code == 0 and not result.stdout.contains("Refused")
+    for line in [" 0 undecided\n", "Backlog: 0 keys to repair\n", "Deletion markers: 0 of 0 "] {
+      expect result.stdout.contains(line)
+    }
+  })
+}
+
+test "a simulation's script runs again with the same result" with scenarios {
+  with_tool(() => {
+    printed = run_command("simulate --seed 7 --print-script").stdout
+    expect run_command("run", input: printed) == run_command("simulate --seed 7")
+    expect run_command("simulate --seed 8") != run_command("simulate --seed 7")
+    expect run_command("simulate --nodes 2 --owners 3").exit_code == 2
+  })
+}
+
 test "a reader that goes away ends the tool with 141" with scenarios {
   with_tool(() => {
     process = start_command("run in")

@@ -40,6 +40,11 @@ pub fn Ring.owners(self, key: Key) -> List<NodeId> {
   List.filled_by(@owners_per_key, step => (first + step) % @nodes)
 }
 
+pub fn Ring.arc_around(self, key: Key) -> KeyRange {
+  arc = @arc_of(key)
+  KeyRange { from: @arc_start(arc), to: @arc_start(arc + 1) }
+}
+
 pub fn Ring.is_in_one_arc(self, range: KeyRange) -> Bool {
   @arc_of(range.from) == @arc_of(range.to - 1)
 }

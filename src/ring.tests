@@ -1,6 +1,7 @@
 test "arcs are as even as they can be, and their owners wrap around" {
   ring = Ring { nodes: 4, owners_per_key: 2, keys: 10 }
   expect ring.split(ring.all_keys()).map(arc => "{arc}") == ["0..3", "3..6", "6..8", "8..10"]
+  expect ring.arc_around(5) == KeyRange { from: 3, to: 6 }
   expect ring.owners(2) == [0, 1] and ring.owners(3) == [1, 2] and ring.owners(9) == [3, 0]
 }
 
