@@ -7,6 +7,8 @@ pub type NodeId = Size
 pub data Stamp { time: Int, writer: NodeId }
 
 pub fn Stamp.is_before(self, other: Stamp) -> Bool {
+  claim result == ((@time, @writer) < (other.time, other.writer))
+
   @time < other.time or (@time == other.time and @writer < other.writer)
 }
 

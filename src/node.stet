@@ -7,7 +7,9 @@ import ./message { Envelope, Message }
 import ./purge { Poll }
 import ./replica { Replica }
 import ./ring { KeyRange, Ring }
-import ./segment { SegmentId, SessionId, awaits_repair, has_older_value, keeps }
+import ./segment {
+  SegmentId, SessionId, awaits_repair, has_older_value, keeps, loses_nothing, repairs_nothing,
+}
 import ./session { Outcome, Reply, Request, Session }
 
 // These are in ticks.
@@ -78,6 +80,12 @@ pub fn Node.start_purge(edit self, now: Int) {
 }
 
 pub fn Node.receive(edit self, now: Int, from: NodeId, take message: Message) {
+  // Only a commit labels anything repaired, and only the answer to a poll takes anything away.
+  claim old message is :commit(_)
+    or repairs_nothing(old @replica.store.segments, @replica.store.segments)
+  claim old message is :allow_purge(_, _)
+    or loses_nothing(old @replica.store.segments, @replica.store.segments)
+
   match take message {
     :write(entry) => @replica.accept_copy(entry)
     :request(id, request) => if answer(edit @replica, id, request) is some(reply) {
@@ -193,6 +201,12 @@ fn Node.decide(edit self, id: SessionId, take outcome: Outcome) {
 }
 
 fn Node.tell_outcome(edit self, id: SessionId, to: NodeId) {
+  // An owner is told to commit only once that outcome is saved.
+  claim every sent in @outbox {
+    (old @outbox).has(sent)
+      or (sent.message is :commit(_)) == (@history[id].outcome is some(:committed(_)))
+  }
+
   match @history[id].outcome {
     none => {}
     some(:committed(_)) => @send(to, :commit(id))

@@ -3,7 +3,7 @@
 import ./entry { Entry, Key, NodeId, Stamp, Version }
 import ./ring { KeyRange }
 import ./run { Run }
-import ./segment { Label, SegmentId, SessionId, holds, keeps }
+import ./segment { Label, SegmentId, SessionId, holds, keeps, loses_nothing, repairs_nothing }
 import ./store { Store }
 
 const buffer_capacity = 16
@@ -42,6 +42,8 @@ pub fn Replica.write(edit self, writer: NodeId, now: Int, key: Key, take value: 
   claim result.key == key and result.value == old value
   claim keeps(@store.segments, :unrepaired, result)
   claim result.stamp.time > old @clock
+  claim loses_nothing(old @store.segments, @store.segments)
+  claim repairs_nothing(old @store.segments, @store.segments)
 
   @flush()
   @clock = max(now, @clock + 1)
@@ -52,6 +54,8 @@ pub fn Replica.write(edit self, writer: NodeId, now: Int, key: Key, take value: 
 
 pub fn Replica.accept_copy(edit self, take entry: Entry) {
   claim if (old entry).stamp.time <= old @fence { identical(self, old self) }
+  claim loses_nothing(old @store.segments, @store.segments)
+  claim repairs_nothing(old @store.segments, @store.segments)
 
   if entry.stamp.time <= @fence { return }
   @buffer.push(entry)
@@ -61,6 +65,11 @@ pub fn Replica.accept_copy(edit self, take entry: Entry) {
 pub fn Replica.flush(edit self) {
   claim (old @store.segments).is_prefix_of(@store.segments)
   claim @clock >= old @clock
+  claim every label: Label, entry: Entry {
+    if holds(old @store.segments, label, entry) { holds(@store.segments, label, entry) }
+  }
+
+  claim repairs_nothing(old @store.segments, @store.segments)
 
   @clock = latest_time(@clock, @buffer)
   @store.add_unrepaired(@buffer)
@@ -77,6 +86,8 @@ pub fn Replica.crash(edit self) { @buffer.clear() }
 // of the range, or this one is over. Asking again changes nothing.
 pub fn Replica.join(edit self, session: SessionId, range: KeyRange) -> Bool {
   claim result == @joined.has(session)
+  claim loses_nothing(old @store.segments, @store.segments)
+  claim repairs_nothing(old @store.segments, @store.segments)
 
   if @joined.has(session) { return true }
   if @closed.has(session) or @joined.any((_, held) => held.overlaps(range)) { return false }
@@ -93,6 +104,9 @@ pub fn Replica.receive(edit self, session: SessionId, entries: [Entry]) -> Bool 
     every entry in entries { keeps(@store.segments, :pending(session), entry) }
   }
 
+  claim loses_nothing(old @store.segments, @store.segments)
+  claim repairs_nothing(old @store.segments, @store.segments)
+
   if not @joined.has(session) { return false }
   pending = @store.pending(session)
   @clock = latest_time(@clock, entries)
@@ -108,6 +122,8 @@ pub fn Replica.commit(edit self, session: SessionId) {
     }
   }
 
+  claim loses_nothing(old @store.segments, @store.segments)
+
   if not @leave(session) { return }
   @fence = latest_time(@fence, @store.pending(session).entries.filter(entry => entry.is_marker()))
 
@@ -122,6 +138,9 @@ pub fn Replica.abort(edit self, session: SessionId) {
       holds(@store.segments, label, entry) or holds(@store.segments, :unrepaired, entry)
     }
   }
+
+  claim loses_nothing(old @store.segments, @store.segments)
+  claim repairs_nothing(old @store.segments, @store.segments)
 
   if @leave(session) { @store.give_back(session) }
 }

@@ -45,3 +45,21 @@ pub spec fn awaits_repair(segments: [Segment], marker: Version) -> Bool {
     }
   }
 }
+
+// Some segment, whatever its label, has this entry or a later one for its key.
+pub spec fn survives(segments: [Segment], entry: Entry) -> Bool {
+  any segment in segments { segment.run.entries.any(own => own.covers(entry)) }
+}
+
+// Each entry from before is still there, or has given way to a later one for its key.
+pub spec fn loses_nothing(before: [Segment], after: [Segment]) -> Bool {
+  every label: Label, entry: Entry {
+    if holds(before, label, entry) { survives(after, entry) }
+  }
+}
+
+pub spec fn repairs_nothing(before: [Segment], after: [Segment]) -> Bool {
+  every entry: Entry {
+    if holds(after, :repaired, entry) { holds(before, :repaired, entry) }
+  }
+}

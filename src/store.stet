@@ -4,7 +4,8 @@ import ./entry { Entry, Key, Version }
 import ./ring { KeyRange }
 import ./run { Run }
 import ./segment {
-  Label, Segment, SegmentId, SessionId, awaits_repair, has_older_value, holds, keeps,
+  Label, Segment, SegmentId, SessionId, awaits_repair, has_older_value, holds, keeps, loses_nothing,
+  repairs_nothing,
 }
 
 // Why an owner doesn't agree to a deletion marker being purged yet.
@@ -33,6 +34,7 @@ pub fn Store.newest(self, key: Key) -> Entry? {
 pub fn Store.add_unrepaired(edit self, entries: [Entry]) {
   claim every entry in entries { keeps(@segments, :unrepaired, entry) }
   claim (old @segments).is_prefix_of(@segments)
+  claim repairs_nothing(old @segments, @segments)
 
   @add(:unrepaired, Run.of(entries))
 }
@@ -147,6 +149,8 @@ pub fn Store.give_back(edit self, session: SessionId) {
 // Unrepaired entries that arrived during the session are dropped if it has made them obsolete.
 // Otherwise a later session could spread a value whose deletion marker had been purged.
 pub fn Store.promote(edit self, session: SessionId) {
+  claim loses_nothing(old @segments, @segments)
+
   // What's repaired is what was before, and the session's newest entries.
   claim every entry: Entry {
     holds(@segments, :repaired, entry)
