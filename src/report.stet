@@ -32,7 +32,7 @@ fn outcome_text(cluster: Cluster, id: SessionId, record: Record) -> Text {
     none => "undecided: running"
     some(:committed(totals)) => {
       compared = Int(totals.keys_compared).with_noun("key", "keys")
-      "committed: compared {compared}, delivered {totals.entries_delivered}"
+      "committed: compared {compared}, delivered {totals.entries_delivered.with_commas()}"
     }
     some(:failed(:busy(owner))) => "failed: n{owner} was in another session"
     some(:failed(:timed_out(silent))) => "failed: no answer from {names(silent)}"

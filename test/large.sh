@@ -1,0 +1,43 @@
+#!/bin/sh
+# Runs the built program, $PROGRAM, on more data and for longer than the other tests can.
+set -eu
+
+expect_count() {
+  count=$(grep -cF -- "$2" out) || true
+  [ "$count" = "$1" ] || { echo "expected '$2' $1 times, but it's there $count times"; exit 1; }
+}
+
+# Once 200,000 keys are repaired, the next session compares only the 100 that have changed.
+"$PROGRAM" run > out <<'SCRIPT'
+cluster nodes=5 keys=200000
+network drop=10 duplicate=5 delay=5
+put 0..200000 first
+wait 10
+repair
+wait 300
+isolate n2
+delete 0..100
+rejoin n2
+network
+repair
+wait 300
+merge
+markers
+purge
+wait 10
+status
+SCRIPT
+expect_count 5 'committed: compared 40,000 keys'
+expect_count 1 'committed: compared 100 keys'
+expect_count 4 'committed: compared 0 keys'
+expect_count 1 'Deletion markers: 100 of 100 can be purged'
+expect_count 1 '300 markers purged'
+expect_count 1 'Backlog: 0 keys to repair'
+
+# The audit ends a run with 1 if a rule is ever broken.
+for faults in '--drop 30 --duplicate 30' '--delay 60 --crashes 10' '--nodes 12 --owners 5'; do
+  "$PROGRAM" simulate --steps 30000 --heal $faults > out
+  expect_count 1 ' 0 undecided'
+  expect_count 1 'Backlog: 0 keys to repair'
+  expect_count 1 'Deletion markers: 0 of 0 can be purged'
+done
