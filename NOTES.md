@@ -16,3 +16,24 @@
    older value that it covers.
 5. A deleted value never comes back after its marker is purged, however late a message arrives.
 6. A session compares only unrepaired data, and sends each owner only what it lacks.
+
+## Other rules
+- The keys are cut into one arc for each node. An arc's owners are that node and the next few.
+- A write is accepted once one owner has it on disk. The others get one copy each, which they buffer
+  in memory until they write, join or commit a session, or have 16. Only a repair makes up for a
+  lost one.
+- A stamp's time is the writer's clock, moved past any stamp that it has seen and not lost or
+  refused. Between equal times, the node with the higher number wins.
+- An owner refuses any copy that's no newer than the latest marker it has repaired, whatever its key.
+- Unanswered requests are sent again every 10 ticks, and a session or a purge poll gives up after
+  200. So with delays of more than about 30 ticks, sessions begin to time out.
+- A session fails if an owner has part of its range in another session, or if its coordinator
+  restarts before deciding. Nothing starts it again but another `repair`.
+- A node merges by itself when it has four segments with one label and a similar size. It purges
+  only when told to.
+- A command for a node that's down, or that doesn't own the keys, prints a refusal and the script
+  goes on. `repair on NODE` with no keys covers just what that node owns.
+- A mistake anywhere in a script stops it before its first command.
+- The backlog counts each key once, if any owner has an entry for it that isn't repaired. Reports
+  read every disk, even of a node that's down.
+- A delay or a skew has to fit in 32 bits, so that the clock can't overflow.
