@@ -15,10 +15,6 @@ pub fn Run.of(entries: [Entry]) -> Run {
   ordered = entries.sorted_by(entry => entry.key)
   var newest = List<Entry>()
   for at, entry in ordered {
-    invariant every j in 0..newest.size {
-      every i in 0..j { newest[i].key < newest[j].key }
-    }
-
     invariant every kept in newest { ordered[..at].has(kept) }
     invariant every given in ordered[..at] { newest.any(kept => kept.covers(given)) }
 

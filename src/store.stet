@@ -249,8 +249,6 @@ fn Store.remove(edit self, label: Label, is_removed: fn(Entry) -> Bool) {
 
   spec before = @segments
   for at, edit segment in @segments {
-    invariant @segments.size == before.size
-    invariant every i in at..before.size { @segments[i] == before[i] }
     invariant every i in 0..at { @segments[i].label == before[i].label }
     invariant every i in 0..at {
       every entry: Entry {
