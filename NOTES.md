@@ -26,7 +26,7 @@
   refused. Between equal times, the node with the higher number wins.
 - An owner refuses any copy that's no newer than the latest marker it has repaired, whatever its key.
 - Unanswered requests are sent again every 10 ticks, and a session or a purge poll gives up after
-  200. So with delays of more than about 30 ticks, sessions begin to time out.
+  200. A session takes up to six hops, so a delay of over 33 ticks can time it out.
 - A session fails if an owner has part of its range in another session, or if its coordinator
   restarts before deciding. Nothing starts it again but another `repair`.
 - A node merges by itself when it has four segments with one label and a similar size. It purges

@@ -69,7 +69,7 @@ These are **proved**, each about one step of one node, for the calls that return
 - Splitting a range out for a session moves its unrepaired entries and nothing else. A node never
   has a key in two sessions.
 - An owner confirms a delivery only when all of it is on disk. A session decides to commit only when
-  every owner has confirmed, and only a commit message labels anything repaired.
+  every owner has confirmed, and no message but a commit labels anything repaired.
 - An owner that's told that a session failed keeps every entry. No other message loses an entry
   either, unless a newer one replaces it or the message answers a purge poll. A write is on disk
   when it returns, and a crash leaves the segments as they were.
