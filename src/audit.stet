@@ -1,5 +1,5 @@
-// Checks the rules that span nodes. It sees every disk after every step, and nothing else: no
-// message, and nothing that a node believes.
+// Checks the rules that span nodes. It sees every disk and buffer after every step, and nothing
+// else: no message, and nothing that a node believes.
 import ./entry { Entry, Key, NodeId, Stamp, Version }
 import ./ring { Ring }
 import ./segment { Label, Segment }
@@ -26,13 +26,31 @@ type Disk {
 pub type Audit {
   ring: Ring,
   disks: List<Disk>,
+  // The copies that each node has in memory, which a read sees too.
+  buffers: List<List<Entry>>,
   // The newest marker that any node has purged, for each key.
   purged: Map<Key, Stamp> = Map(),
   // How many times a node has purged a marker.
   pub readonly purges: Int = 0,
 }
 
-pub fn Audit.new(ring: Ring) -> Audit { Audit { ring, disks: List.filled(ring.nodes, Disk {}) } }
+pub fn Audit.new(ring: Ring) -> Audit {
+  Audit {
+    ring,
+    disks: List.filled(ring.nodes, Disk {}),
+    buffers: List.filled(ring.nodes, List<Entry>()),
+  }
+}
+
+// Call this before `observe`, so that a purge is judged by what's buffered now.
+pub fn Audit.observe_buffer(edit self, node: NodeId, buffer: [Entry]) fails Violation {
+  edit seen = @buffers[node]
+  if buffer.first_items(seen.size) != seen { seen.clear() }
+  for entry in buffer[seen.size..] {
+    if is_deleted(@purged, entry) { fail Violation { breach: :came_back, node, key: entry.key } }
+    seen.push(entry)
+  }
+}
 
 // Checks any step of a node but a merge.
 pub fn Audit.observe(edit self, node: NodeId, segments: [Segment]) fails Violation {
@@ -80,9 +98,7 @@ pub fn Audit.observe_merge(edit self, node: NodeId, segments: [Segment]) fails V
 }
 
 fn Audit.check_arrival(edit self, node: NodeId, label: Label, entry: Entry) fails Violation {
-  if @purged.get(entry.key) is some(deletion) and is_older_value(entry, deletion) {
-    fail Violation { breach: :came_back, node, key: entry.key }
-  }
+  if is_deleted(@purged, entry) { fail Violation { breach: :came_back, node, key: entry.key } }
 
   @disks[node].received.add(entry.version())
   if label != :repaired { return }
@@ -102,11 +118,11 @@ fn Audit.check_purge(edit self, node: NodeId, marker: Entry) fails Violation {
   }
 
   for owner in @ring.owners(key) {
-    if @disks[owner].segments.any(
+    is_on_disk = @disks[owner].segments.any(
       segment => segment.run.get(key) is some(own) and is_older_value(own, marker.stamp)
-    ) {
-      fail Violation { breach: :purged_over_value, node, key }
-    }
+    )
+    is_buffered = @buffers[owner].any(own => own.key == key and is_older_value(own, marker.stamp))
+    if is_on_disk or is_buffered { fail Violation { breach: :purged_over_value, node, key } }
   }
 
   @purges += 1
@@ -149,6 +165,10 @@ fn has_as_new(segments: [Segment], entry: Entry) -> Bool {
 
 fn has_exactly(segments: [Segment], entry: Entry) -> Bool {
   segments.any(segment => segment.run.get(entry.key) == entry)
+}
+
+fn is_deleted(purged: Map<Key, Stamp>, entry: Entry) -> Bool {
+  purged.get(entry.key) is some(deletion) and is_older_value(entry, deletion)
 }
 
 fn is_older_value(entry: Entry, than: Stamp) -> Bool {

@@ -73,3 +73,27 @@ test "after a purge, only newer values may arrive" {
     ..,
   }
 }
+
+test "a purge has to wait while an owner has the older value in its buffer" {
+  var audit = audit_before_purge([made(2, :repaired, [marker(1, 5)])])
+  audit.observe_buffer(1, [value(2, 3), value(1, 4)])
+  var hasty = copy audit
+  expect hasty.observe(0, []) fails Violation { breach: :purged_over_value, node: 0, key: 1 }
+
+  audit.observe_buffer(1, [value(2, 3), value(1, 6)])
+  expect audit.observe(0, []) succeeds
+}
+
+test "after a purge, an older value may not come back in a buffer" {
+  var audit = audit_before_purge([made(2, :repaired, [marker(1, 5)])])
+  audit.observe(0, [])
+  audit.observe_buffer(1, [value(1, 6), marker(1, 3)])
+
+  // The buffer may have grown, been refilled to the same size, or shrunk.
+  kept = [value(1, 6), marker(1, 3)].first_items(each(0..=2))
+  expect audit.observe_buffer(1, kept + [value(1, 4)]) fails Violation {
+    breach: :came_back,
+    node: 1,
+    key: 1,
+  }
+}

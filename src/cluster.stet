@@ -97,6 +97,7 @@ fn Cluster.tick(edit self) {
 }
 
 fn Cluster.finish_step(edit self, id: NodeId) {
+  @audit.observe_buffer(id, @nodes[id].replica.buffer)
   @audit.observe(id, @nodes[id].replica.store.segments)
   for envelope in take @nodes[id].take_outbox() { @network.send(@now, envelope) }
 }
