@@ -4,6 +4,7 @@ import io
 import system
 import ./cluster { Cluster }
 import ./driver
+import ./ring { Ring }
 import ./script
 import ./workload { Workload }
 
@@ -29,12 +30,12 @@ fn read_script(file: cli.File?) -> Text fails Stop {
 }
 
 // The whole script is read first, so one with a mistake prints nothing.
-fn run_script(text: Str) fails Stop {
+fn run_script(text: Str, new_cluster: fn(Ring, Int) -> Cluster) fails Stop {
   parsed = script.parse(text) catch bad {
     fail Stop { exit_code: bad_input, message: "line {bad.number}: {bad.problem}" }
   }
 
-  var cluster = Cluster(parsed.ring, parsed.seed)
+  var cluster = new_cluster(parsed.ring, parsed.seed)
   for line in parsed.lines {
     output = driver.perform(edit cluster, line.command) catch violation {
       what = "on n{violation.node}, key {violation.key} was {violation.breach.text}"
@@ -54,19 +55,22 @@ fn print(text: Str) fails Stop {
   }
 }
 
-fn carry_out(options: Options) fails Stop {
+fn carry_out(options: Options, new_cluster: fn(Ring, Int) -> Cluster) fails Stop {
   match options {
-    :run(file) => run_script(read_script(file))
+    :run(file) => run_script(read_script(file), new_cluster)
     :simulate(workload) if workload.print_script => print(workload.script())
-    :simulate(workload) => run_script(workload.script())
+    :simulate(workload) => run_script(workload.script(), new_cluster)
   }
 }
 
-fn main() -> u8 {
+// Tests pass a damaged cluster, since a sound one never breaks a rule.
+fn run_tool(new_cluster: fn(Ring, Int) -> Cluster) -> u8 {
   options = cli.read<Options>("repairsim") catch e { return cli.report(e) }
-  carry_out(options) catch stop {
+  carry_out(options, new_cluster) catch stop {
     return io.report(stop.exit_code, "repairsim: {system.unquoted_line(stop.message)}")
   }
 
   0
 }
+
+fn main() -> u8 { run_tool(Cluster.new) }
