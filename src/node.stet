@@ -5,7 +5,7 @@ import ./entry { Entry, Key, NodeId, Version }
 import ./merging
 import ./message { Envelope, Message }
 import ./purge { Poll }
-import ./replica { Replica }
+import ./replica { Replica, is_same_on_disk, moves_forward }
 import ./ring { KeyRange, Ring }
 import ./segment {
   SegmentId, SessionId, awaits_repair, has_older_value, keeps, loses_nothing, repairs_nothing,
@@ -34,6 +34,19 @@ pub type Node {
   polls: Map<KeyRange, Polling> = Map(),
   merge: Merge? = none,
   outbox: List<Envelope> = [],
+}
+  // No session's number is used again.
+  claim every id, _ in @history { id.coordinator == @id and id.number <= @history.size }
+  claim every method { keeps_records(old @history, @history) }
+  claim every method { moves_forward(old @replica, @replica) }
+
+// No session is forgotten, and a saved outcome never changes.
+spec fn keeps_records(before: Map<SessionId, Record>, after: Map<SessionId, Record>) -> Bool {
+  every id, was in before {
+    after.get(id) is some(record)
+      and record.range == was.range
+      and (was.outcome is none or record.outcome == was.outcome)
+  }
 }
 
 pub fn Node.new(id: NodeId, ring: Ring) -> Node { Node { id, ring } }
@@ -140,7 +153,7 @@ pub fn Node.merge_all(edit self) {
 
 // Loses everything that isn't on disk.
 pub fn Node.crash(edit self) {
-  claim @replica.store == old @replica.store
+  claim is_same_on_disk(old @replica, @replica) and identical(@history, old @history)
 
   @replica.crash()
   self = Node { id: @id, ring: @ring, replica: @replica, history: @history }
@@ -148,7 +161,20 @@ pub fn Node.crash(edit self) {
 
 // No owner can have promoted a session that has no saved outcome, so it's safe to fail those.
 pub fn Node.restart(edit self) {
-  for id in @history.keys() {
+  claim every id, was in old @history {
+    if was.outcome is none { @history.get(id)?.outcome == :failed(:coordinator_crashed) }
+  }
+
+  ids = @history.keys()
+  for at, id in ids {
+    invariant keeps_records(old @history, @history)
+    invariant every other, was in old @history {
+      if was.outcome is none {
+        @history.get(other)?.outcome == :failed(:coordinator_crashed)
+          or (@history.get(other) == was and not ids[..at].has(other))
+      }
+    }
+
     if @history[id].outcome is none { @decide(id, :failed(:coordinator_crashed)) }
   }
 }
@@ -194,6 +220,10 @@ fn Node.send_requests(edit self, now: Int, id: SessionId) {
 // The owners are told once. One that doesn't hear asks until it does.
 fn Node.decide(edit self, id: SessionId, take outcome: Outcome) {
   require @history.get(id) is some(record) and record.outcome is none
+  claim @history.get(id)?.outcome == old outcome
+  claim every other: SessionId {
+    other == id or @history.get(other) == (old @history).get(other)
+  }
 
   _ = @running.swap_remove(id)
   @history[id].outcome = outcome

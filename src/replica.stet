@@ -13,20 +13,40 @@ pub type Replica {
   // Copies of other nodes' writes, which nobody has been promised. A crash loses them.
   pub readonly buffer: List<Entry> = [],
   // The latest time in any stamp that has been saved here.
-  clock: Int = 0,
+  pub readonly clock: Int = 0,
   // The time of the latest deletion marker that has been repaired here. Copies from that time or
   // earlier are refused, since the marker that covers one may be gone. Their writers still have
   // them, so a session brings over those that matter.
-  fence: Int = 0,
+  pub readonly fence: Int = 0,
   // The sessions that this node has joined, and whose outcome it hasn't heard.
   pub readonly joined: Map<SessionId, KeyRange> = Map(),
   // The sessions whose outcome it has heard. A late message mustn't reopen one.
-  closed: Set<SessionId> = Set(),
+  pub readonly closed: Set<SessionId> = Set(),
 }
   // No key is in two sessions at once.
   claim every a, a_range in @joined {
     every b, b_range in @joined { a == b or not a_range.overlaps(b_range) }
   }
+  claim every session in @closed { not @joined.has(session) }
+  claim every pub method { moves_forward(old self, self) }
+
+// The clock and the fence never go back. A session stays joined until it's closed, which is final.
+pub spec fn moves_forward(before: Replica, after: Replica) -> Bool {
+  after.clock >= before.clock
+    and after.fence >= before.fence
+    and (every session in before.closed { after.closed.has(session) })
+    and every session, range in before.joined {
+      after.joined.get(session) == range or after.closed.has(session)
+    }
+}
+
+pub spec fn is_same_on_disk(a: Replica, b: Replica) -> Bool {
+  identical(a.store, b.store)
+    and identical(a.joined, b.joined)
+    and identical(a.closed, b.closed)
+    and a.clock == b.clock
+    and a.fence == b.fence
+}
 
 pub fn Replica.new() -> Replica { Replica {} }
 
@@ -80,7 +100,11 @@ pub fn Replica.merge(edit self, ids: [SegmentId]) -> Bool { @store.merge(ids) }
 
 pub fn Replica.purge(edit self, markers: [Version]) { @store.purge(markers) }
 
-pub fn Replica.crash(edit self) { @buffer.clear() }
+pub fn Replica.crash(edit self) {
+  claim is_same_on_disk(old self, self) and @buffer.is_empty()
+
+  @buffer.clear()
+}
 
 // Sets the range's unrepaired data aside for a session. Returns false if another session has part
 // of the range, or this one is over. Asking again changes nothing.
