@@ -1,5 +1,5 @@
 // Works out what a session has to move, from the versions that the owners have pending.
-import ./entry { Key, Stamp }
+import ./entry { Entry, Key, Stamp }
 import ./run { Run }
 
 // The stamp of each key in some data. It's exact, where a hash could hide a difference.
@@ -35,5 +35,23 @@ pub fn lacking(offer: Versions, newest: Versions) -> List<Key> {
     result.has(key) == (newest.has(key) and offer.get(key) != newest.get(key))
   }
 
+  claim every j in 0..result.size {
+    every i in 0..j { result[i] != result[j] }
+  }
+
   newest.keys().filter(key => offer.get(key) != newest.get(key))
+}
+
+// The entries are the newest versions that aren't in the offer: all of those, once each, and no
+// more.
+pub spec fn is_difference(entries: [Entry], offer: Versions, newest: Versions) -> Bool {
+  (every entry in entries {
+    newest.get(entry.key) == entry.stamp and offer.get(entry.key) != entry.stamp
+  })
+    and (every key, stamp in newest {
+      offer.get(key) == stamp or any entry in entries { entry.key == key }
+    })
+    and every j in 0..entries.size {
+      every i in 0..j { entries[i].key != entries[j].key }
+    }
 }

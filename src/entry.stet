@@ -26,3 +26,8 @@ pub fn Entry.is_marker(self) -> Bool { @value is none }
 pub fn Entry.covers(self, other: Entry) -> Bool {
   @key == other.key and not @stamp.is_before(other.stamp)
 }
+
+// Whether the entry is an older value, which a deletion marker with this version hides.
+pub spec fn Version.hides(self, entry: Entry) -> Bool {
+  entry.key == @key and entry.value is not none and entry.stamp.is_before(@stamp)
+}

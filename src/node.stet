@@ -187,6 +187,13 @@ fn answer(edit replica: Replica, id: SessionId, request: Request) -> Reply? {
       and every entry in entries { keeps(replica.store.segments, :pending(id), entry) }
   }
 
+  // It offers just what's pending for the session.
+  claim if result is some(:offer(versions)) {
+    every key: Key {
+      versions.get(key) == replica.store.pending(id).get(key)?.stamp
+    }
+  }
+
   match request {
     :prepare(range) => {
       if not replica.join(id, range) { return :busy }

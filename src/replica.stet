@@ -3,7 +3,7 @@
 import ./entry { Entry, Key, NodeId, Stamp, Version }
 import ./ring { KeyRange }
 import ./run { Run }
-import ./segment { Label, SegmentId, SessionId, holds, keeps, loses_nothing, repairs_nothing }
+import ./segment { Label, SegmentId, SessionId, adds, holds, keeps, loses_nothing, repairs_nothing }
 import ./store { Store }
 
 const buffer_capacity = 16
@@ -50,6 +50,10 @@ pub spec fn is_same_on_disk(a: Replica, b: Replica) -> Bool {
 
 pub fn Replica.new() -> Replica { Replica {} }
 
+spec fn Replica.has_unrepaired(self, entry: Entry) -> Bool {
+  @buffer.has(entry) or holds(@store.segments, :unrepaired, entry)
+}
+
 pub fn Replica.read(self, key: Key) -> Text? {
   var found = @buffer.filter(entry => entry.key == key)
   if @store.newest(key) is some(saved) { found.push(saved) }
@@ -85,10 +89,7 @@ pub fn Replica.accept_copy(edit self, take entry: Entry) {
 pub fn Replica.flush(edit self) {
   claim (old @store.segments).is_prefix_of(@store.segments)
   claim @clock >= old @clock
-  claim every label: Label, entry: Entry {
-    if holds(old @store.segments, label, entry) { holds(@store.segments, label, entry) }
-  }
-
+  claim adds(old @store.segments, @store.segments, :unrepaired, old @buffer)
   claim repairs_nothing(old @store.segments, @store.segments)
 
   @clock = latest_time(@clock, @buffer)
@@ -109,6 +110,22 @@ pub fn Replica.crash(edit self) {
 // Sets the range's unrepaired data aside for a session. Returns false if another session has part
 // of the range, or this one is over. Asking again changes nothing.
 pub fn Replica.join(edit self, session: SessionId, range: KeyRange) -> Bool {
+  // The session gets all of the range's unrepaired data, and nothing else.
+  claim if result and not (old @joined).has(session) {
+    every entry: Entry {
+      if range.has(entry.key) and (old self).has_unrepaired(entry) {
+        keeps(@store.segments, :pending(session), entry)
+      }
+    }
+  }
+
+  claim every entry: Entry {
+    if holds(@store.segments, :pending(session), entry) {
+      holds(old @store.segments, :pending(session), entry)
+        or (range.has(entry.key) and (old self).has_unrepaired(entry))
+    }
+  }
+
   claim result == @joined.has(session)
   claim loses_nothing(old @store.segments, @store.segments)
   claim repairs_nothing(old @store.segments, @store.segments)

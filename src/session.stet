@@ -1,7 +1,7 @@
 // A repair session, as its coordinator sees it. It has three rounds, each of which waits for every
 // answer: the owners offer their versions, the coordinator fetches the entries that some of them
 // lack, and it delivers those. This is all in memory, so a crash ends the session.
-import ./differences { Versions, keep_newest, lacking }
+import ./differences { Versions, is_difference, keep_newest, lacking }
 import ./entry { Entry, Key, NodeId }
 import ./ring { KeyRange }
 
@@ -16,12 +16,39 @@ pub type Session {
   pub readonly owners: List<NodeId>,
   // This round's requests, which are sent again until they're answered.
   pub readonly unanswered: Map<NodeId, Request>,
-  offers: Map<NodeId, Versions> = Map(),
-  newest: Versions = Map(),
+  pub readonly offers: Map<NodeId, Versions> = Map(),
+  pub readonly newest: Versions = Map(),
   fetched: Map<Key, Entry> = Map(),
   entries_delivered: Int = 0,
   // The owners that have answered that their delivery is on disk.
   pub readonly confirmed: Set<NodeId> = Set(),
+}
+  // Each owner is asked for its offer until it has made one, and nothing moves until they all have.
+  claim every owner in @owners { @offers.has(owner) or @unanswered.has(owner) }
+  claim every owner, request in @unanswered {
+    @owners.has(owner)
+      and if request is :prepare(_) { not @offers.has(owner) } else { @has_every_offer() }
+  }
+  // `newest` has the latest version of each key that any owner offered.
+  claim every owner, offer in @offers {
+    @owners.has(owner) and every key, stamp in offer {
+      @newest.get(key) is some(latest) and not latest.is_before(stamp)
+    }
+  }
+  claim every key, stamp in @newest {
+    any _, offer in @offers { offer.get(key) == stamp }
+  }
+  claim @fetched.is_empty() or @has_every_offer()
+  claim every key, entry in @fetched { entry.key == key and @newest.get(key) == entry.stamp }
+  // A delivery holds exactly what its owner lacks.
+  claim every owner, request in @unanswered {
+    if request is :deliver(entries) {
+      @offers.get(owner) is some(offer) and is_difference(entries, offer, @newest)
+    }
+  }
+
+pub spec fn Session.has_every_offer(self) -> Bool {
+  every owner in @owners { @offers.has(owner) }
 }
 
 pub type Progress = waiting | next_round | ended(Outcome)
@@ -50,7 +77,7 @@ pub fn Session.receive(edit self, from: NodeId, take reply: Reply) -> Progress {
 
   request = @unanswered.get(from) else return :waiting
   if not answers(reply, request) { return :waiting }
-  _ = @unanswered.swap_remove(from)
+  if reply is not :busy { _ = @unanswered.swap_remove(from) }
 
   match take reply {
     :busy => :ended(:failed(:busy(from)))
@@ -63,7 +90,11 @@ pub fn Session.receive(edit self, from: NodeId, take reply: Reply) -> Progress {
       :next_round
     }
     :entries(entries) => {
-      for entry in take entries { @fetched[entry.key] = entry }
+      for entry in take entries {
+        if @newest.get(entry.key) != entry.stamp { panic("an owner sends the version it offered") }
+        @fetched[entry.key] = entry
+      }
+
       if not @unanswered.is_empty() { return :waiting }
       @start_delivering()
       :next_round
@@ -88,9 +119,13 @@ table answers(reply: Reply, request: Request) -> Bool {
 
 // Asks for each entry that some owner lacks, from the first owner that has it.
 fn Session.start_fetching(edit self) {
+  proved require @has_every_offer()
+
   var wanted = Set<Key>(), keys_by_source = Map<NodeId, List<Key>>()
   for _, offer in @offers { wanted.extend(lacking(offer, @newest)) }
   for key in wanted {
+    invariant every source, _ in keys_by_source { @owners.has(source) }
+
     source = @owners.first_where(owner => @offers[owner].get(key) == @newest[key])
       else panic("each newest version came from an offer")
     keys_by_source.get_or_insert(source, []).push(key)
@@ -101,9 +136,25 @@ fn Session.start_fetching(edit self) {
 
 // An owner that lacks nothing gets an empty delivery, so that every owner confirms in the same way.
 fn Session.start_delivering(edit self) {
+  proved require @has_every_offer()
+  claim every owner in @owners { @unanswered.get(owner) is some(:deliver(_)) }
+
   for owner in @owners {
-    entries = lacking(@offers[owner], @newest).map(key => @fetched[key])
+    entries = delivery(@offers[owner], @newest, @fetched)
     @entries_delivered += entries.size
     @unanswered[owner] = :deliver(entries)
   }
+}
+
+fn delivery(offer: Versions, newest: Versions, fetched: Map<Key, Entry>) -> List<Entry> {
+  proved require every key, entry in fetched { entry.key == key and newest.get(key) == entry.stamp }
+  claim is_difference(result, offer, newest)
+
+  keys = lacking(offer, newest)
+  entries = keys.map(key => fetched[key])
+  prove every i in 0..keys.size {
+    entries[i].key == keys[i] and newest.get(keys[i]) == entries[i].stamp
+  }
+
+  entries
 }

@@ -4,8 +4,8 @@ import ./entry { Entry, Key, Version }
 import ./ring { KeyRange }
 import ./run { Run }
 import ./segment {
-  Label, Segment, SegmentId, SessionId, awaits_repair, has_older_value, holds, keeps, loses_nothing,
-  repairs_nothing,
+  Label, Segment, SegmentId, SessionId, adds, awaits_repair, has_older_value, holds, keeps,
+  loses_nothing, repairs_nothing,
 }
 
 // Why an owner doesn't agree to a deletion marker being purged yet.
@@ -32,7 +32,7 @@ pub fn Store.newest(self, key: Key) -> Entry? {
 
 // Saves new data, which no session has seen.
 pub fn Store.add_unrepaired(edit self, entries: [Entry]) {
-  claim every entry in entries { keeps(@segments, :unrepaired, entry) }
+  claim adds(old @segments, @segments, :unrepaired, entries)
   claim (old @segments).is_prefix_of(@segments)
   claim repairs_nothing(old @segments, @segments)
 
@@ -108,13 +108,7 @@ pub fn Store.split_out(edit self, session: SessionId, range: KeyRange) {
 
 // Saves what a session brought from the other owners.
 pub fn Store.add_pending(edit self, session: SessionId, entries: [Entry]) {
-  claim every entry in entries { keeps(@segments, :pending(session), entry) }
-  claim every label: Label, entry: Entry {
-    if label != :pending(session) {
-      holds(@segments, label, entry) == holds(old @segments, label, entry)
-    }
-  }
-
+  claim adds(old @segments, @segments, :pending(session), entries)
   claim (old @segments).is_prefix_of(@segments)
 
   @add(:pending(session), Run.of(entries))
