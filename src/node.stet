@@ -8,7 +8,8 @@ import ./purge { Poll }
 import ./replica { Replica, is_same_on_disk, moves_forward }
 import ./ring { KeyRange, Ring }
 import ./segment {
-  SegmentId, SessionId, awaits_repair, has_older_value, keeps, loses_nothing, repairs_nothing,
+  Label, SegmentId, SessionId, awaits_repair, has_older_value, holds, keeps, loses_nothing,
+  repairs_nothing,
 }
 import ./session { Outcome, Reply, Request, Session }
 
@@ -37,6 +38,13 @@ pub type Node {
 }
   // No session's number is used again.
   claim every id, _ in @history { id.coordinator == @id and id.number <= @history.size }
+  // A poll asks all the owners of its markers.
+  claim every _, polling in @polls { asks_owners(@ring, polling.poll) }
+  // Nothing but a message takes any data away, or labels any repaired.
+  claim every pub method except [receive] {
+    loses_nothing(old @replica.store.segments, @replica.store.segments)
+      and repairs_nothing(old @replica.store.segments, @replica.store.segments)
+  }
   claim every method { keeps_records(old @history, @history) }
   claim every method { moves_forward(old @replica, @replica) }
 
@@ -46,6 +54,12 @@ spec fn keeps_records(before: Map<SessionId, Record>, after: Map<SessionId, Reco
     after.get(id) is some(record)
       and record.range == was.range
       and (was.outcome is none or record.outcome == was.outcome)
+  }
+}
+
+spec fn asks_owners(ring: Ring, poll: Poll) -> Bool {
+  every marker in poll.markers {
+    every node: NodeId { poll.owners.has(node) == ring.owns(node, marker.key) }
   }
 }
 
@@ -98,6 +112,24 @@ pub fn Node.receive(edit self, now: Int, from: NodeId, take message: Message) {
     or repairs_nothing(old @replica.store.segments, @replica.store.segments)
   claim old message is :allow_purge(_, _)
     or loses_nothing(old @replica.store.segments, @replica.store.segments)
+
+  // That takes only repaired markers that the poll asked about, and that every owner has allowed.
+  claim every label: Label, entry: Entry {
+    if old message is :allow_purge(arc, markers)
+        and holds(old @replica.store.segments, label, entry)
+        and not holds(@replica.store.segments, label, entry) {
+      label == :repaired
+        and entry.is_marker()
+        and (old @polls).get(arc) is some(polling)
+        and polling.poll.markers.has(entry.version())
+        and every owner: NodeId {
+          if @ring.owns(owner, entry.key) {
+            polling.poll.has_allowed(owner, entry.version())
+              or (owner == from and markers.has(entry.version()))
+          }
+        }
+    }
+  }
 
   match take message {
     :write(entry) => @replica.accept_copy(entry)

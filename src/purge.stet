@@ -13,7 +13,7 @@ pub type Poll {
 }
 
 pub fn Poll.new(take owners: List<NodeId>, take markers: List<Version>) -> Poll {
-  claim result.owners == old owners and result.answers.is_empty()
+  claim result.owners == old owners and result.markers == old markers and result.answers.is_empty()
 
   Poll { owners, markers }
 }
@@ -27,14 +27,17 @@ pub fn Poll.receive(edit self, from: NodeId, allowed: [Version]) {
   @answers[from] = Set.of(allowed)
 }
 
+pub spec fn Poll.has_allowed(self, owner: NodeId, marker: Version) -> Bool {
+  @answers.get(owner) is some(answer) and answer.has(marker)
+}
+
 pub fn Poll.silent_owners(self) -> List<NodeId> { @owners.filter(owner => not @answers.has(owner)) }
 
 pub fn Poll.approved(self) -> List<Version> {
   // A marker is approved exactly when every owner has allowed it.
   claim every marker: Version {
     result.has(marker)
-      == (@markers.has(marker)
-        and every owner in @owners { @answers.get(owner) is some(answer) and answer.has(marker) })
+      == (@markers.has(marker) and every owner in @owners { @has_allowed(owner, marker) })
   }
 
   @markers.filter(

@@ -22,6 +22,34 @@ pub fn KeyRange.overlaps(self, other: KeyRange) -> Bool {
 pub data Ring { nodes: Size, owners_per_key: Size, keys: Key }
   where 1 <= owners_per_key <= nodes <= keys
 
+pub spec fn Ring.owns(self, node: NodeId, key: Key) -> Bool {
+  opaque
+
+  claim if result { node < @nodes }
+
+  node < @nodes and any arc: Size {
+    @is_in_arc(key, arc) and @steps_between(arc, node) < @owners_per_key
+  }
+}
+
+spec fn Ring.is_in_arc(self, key: Key, arc: Int) -> Bool {
+  arc < @nodes and @keys_before(arc) <= key < @keys_before(arc + 1)
+}
+
+spec fn Ring.keys_before(self, arc: Int) -> Int {
+  arc * (@keys / @nodes) + min(arc, @keys % @nodes)
+}
+
+spec fn Ring.steps_between(self, from: Int, to: Int) -> Int {
+  if to < from { to + @nodes - from } else { to - from }
+}
+
+pub spec fn Ring.has_same_owners(self, range: KeyRange) -> Bool {
+  every node: NodeId, key: Key {
+    if range.has(key) { @owns(node, key) == @owns(node, range.from) }
+  }
+}
+
 pub fn Ring.all_keys(self) -> KeyRange { KeyRange { from: 0, to: @keys } }
 
 // When the keys don't divide evenly, each of the first arcs gets one more.
@@ -29,6 +57,7 @@ fn Ring.arc_start(self, arc: Size) -> Key { arc * (@keys / @nodes) + min(arc, @k
 
 fn Ring.arc_of(self, key: Key) -> Size {
   require key < @keys
+  claim every arc: Size { @is_in_arc(key, arc) == (arc == result) }
 
   short_size = @keys / @nodes
   long_arcs = @keys % @nodes
@@ -36,8 +65,16 @@ fn Ring.arc_of(self, key: Key) -> Size {
 }
 
 pub fn Ring.owners(self, key: Key) -> List<NodeId> {
+  claim every node: NodeId { result.has(node) == @owns(node, key) }
+  claim result.size == @owners_per_key
+
   first = @arc_of(key)
-  List.filled_by(@owners_per_key, step => (first + step) % @nodes)
+  owners: List<NodeId> = List.filled_by(@owners_per_key, step => (first + step) % @nodes)
+  prove every node: NodeId {
+    if @owns(node, key) { owners.get(@steps_between(first, node)) == node }
+  }
+
+  owners
 }
 
 pub fn Ring.arc_around(self, key: Key) -> KeyRange {
@@ -46,11 +83,15 @@ pub fn Ring.arc_around(self, key: Key) -> KeyRange {
 }
 
 pub fn Ring.is_in_one_arc(self, range: KeyRange) -> Bool {
+  claim if result { @has_same_owners(range) }
+
   @arc_of(range.from) == @arc_of(range.to - 1)
 }
 
 // Cuts a range where arcs meet, so that all the keys of a piece have the same owners.
 pub fn Ring.split(self, range: KeyRange) -> List<KeyRange> {
+  claim every piece in result { @has_same_owners(piece) }
+
   var pieces = List<KeyRange>()
   for arc in @arc_of(range.from)..=@arc_of(range.to - 1) {
     from = max(range.from, @arc_start(arc))

@@ -172,7 +172,8 @@ pub fn Store.promote(edit self, session: SessionId) {
 
 pub fn Store.repaired_markers(self, range: KeyRange) -> List<Version> {
   claim every marker in result {
-    holds(@segments, :repaired, Entry { key: marker.key, stamp: marker.stamp, value: none })
+    range.has(marker.key)
+      and holds(@segments, :repaired, Entry { key: marker.key, stamp: marker.stamp, value: none })
   }
 
   @select(:repaired, entry => entry.is_marker() and range.has(entry.key))
