@@ -11,9 +11,35 @@ import ./segment {
 // Why an owner doesn't agree to a deletion marker being purged yet.
 pub type Objection = not_repaired | older_value
 
-pub type Store { pub readonly segments: List<Segment> = [], last_id: SegmentId = 0 }
+pub type Store {
+  pub readonly segments: List<Segment> = [],
+  last_id: SegmentId = 0,
+  // The segments as they were before each change.
+  pub readonly past: ProofOnly<List<Segment>> = proof_only([]),
+}
+  // A segment that changes gets an id that none has had. The audit finds changes that way.
+  claim every segment in @segments { segment.id <= @last_id }
+  claim every method {
+    @last_id >= old @last_id
+      and every segment in @segments { (old @segments).has(segment) or segment.id > old @last_id }
+  }
+  claim every pub method {
+    every label: Label, entry: Entry {
+      @has_held(label, entry)
+        == ((old self).has_held(label, entry) or holds(@segments, label, entry))
+    }
+  }
 
-pub fn Store.new() -> Store { Store {} }
+// The entry is on this disk with this label, or once was.
+pub spec fn Store.has_held(self, label: Label, entry: Entry) -> Bool {
+  holds(@segments, label, entry) or holds(@past, label, entry)
+}
+
+pub fn Store.new() -> Store {
+  claim every label: Label, entry: Entry { not result.has_held(label, entry) }
+
+  Store {}
+}
 
 // The newest entry for a key, whatever its label.
 pub fn Store.newest(self, key: Key) -> Entry? {
@@ -71,6 +97,7 @@ pub fn Store.merge(edit self, ids: [SegmentId]) -> Bool {
     every entry in input.run.entries { merged.covers(entry) }
   }
 
+  @remember()
   @segments.retain(segment => not ids.has(segment.id))
   @add(label, merged)
   true
@@ -101,6 +128,7 @@ pub fn Store.split_out(edit self, session: SessionId, range: KeyRange) {
     }
   }
 
+  @remember()
   inside = Run.of(@select(:unrepaired, entry => range.has(entry.key)))
   @remove(:unrepaired, entry => range.has(entry.key))
   @add(:pending(session), inside)
@@ -129,6 +157,7 @@ pub fn Store.give_back(edit self, session: SessionId) {
     holds(@segments, :repaired, entry) == holds(old @segments, :repaired, entry)
   }
 
+  @remember()
   for edit segment in @segments {
     if segment.label == :pending(session) {
       @last_id += 1
@@ -165,6 +194,7 @@ pub fn Store.promote(edit self, session: SessionId) {
   }
 
   agreed = @pending(session)
+  @remember()
   @remove(:pending(session), _ => true)
   @remove(:unrepaired, entry => agreed.covers(entry))
   @add(:repaired, agreed)
@@ -222,7 +252,17 @@ pub fn Store.purge(edit self, markers: [Version]) {
   }
 
   doomed = Set.of(markers.filter(marker => @objection(marker) is none))
+  @remember()
   @remove(:repaired, entry => entry.is_marker() and doomed.has(entry.version()))
+}
+
+fn Store.remember(edit self) {
+  claim @segments == old @segments and @last_id == old @last_id
+  claim every label: Label, entry: Entry {
+    holds(@past, label, entry) == (old self).has_held(label, entry)
+  }
+
+  @past = proof_only(@past + @segments)
 }
 
 fn Store.select(self, label: Label, is_wanted: fn(Entry) -> Bool) -> List<Entry> {
