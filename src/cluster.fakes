@@ -8,3 +8,7 @@ pub fn damage_disk(edit cluster: Cluster, id: NodeId, damage: Damage) {
 
 // The node forgets everything, including which copies it has to refuse.
 pub fn wipe_disk(edit cluster: Cluster, id: NodeId) { cluster.nodes[id] = Node(id, cluster.ring) }
+
+pub fn forge(edit cluster: Cluster, envelope: Envelope) {
+  cluster.network.send(cluster.now, envelope)
+}

@@ -2,20 +2,32 @@
 // node takes, and any call here fails with its Violation if a rule is broken.
 import ./audit { Audit }
 import ./entry { Entry, Key, NodeId }
-import ./network { Network }
+import ./fact { Fact, any_states, states }
+import ./message { Envelope }
+import ./network { Faults, Network }
 import ./node { Node }
 import ./ring { KeyRange, Ring }
+import ./safety { is_sound, is_true, step_is_sound }
 
 pub type Cluster {
   pub readonly ring: Ring,
   pub readonly nodes: List<Node>,
   pub readonly down: Set<NodeId> = Set(),
   pub readonly now: Int = 0,
-  pub network: Network,
+  pub readonly network: Network,
   // How many ticks ahead each node's clock is, which affects only the stamps of its writes.
   pub skews: List<i32>,
   pub readonly audit: Audit,
 }
+  claim is_sound(@ring, @nodes)
+  claim every fact: Fact {
+    if @network.carries(fact) { is_true(@nodes, fact) }
+  }
+  claim every method {
+    every fact: Fact {
+      if is_true(old @nodes, fact) { is_true(@nodes, fact) }
+    }
+  }
 
 pub fn Cluster.new(ring: Ring, seed: Int) -> Cluster {
   Cluster {
@@ -27,6 +39,12 @@ pub fn Cluster.new(ring: Ring, seed: Int) -> Cluster {
   }
 }
 
+pub fn Cluster.set_faults(edit self, faults: Faults) { @network.faults = faults }
+
+pub fn Cluster.isolate(edit self, id: NodeId) { @network.isolated.add(id) }
+
+pub fn Cluster.rejoin(edit self, id: NodeId) { _ = @network.isolated.swap_remove(id) }
+
 // The first of a key's owners that's up.
 pub fn Cluster.live_owner(self, key: Key) -> NodeId? {
   @ring.owners(key).first_where(owner => not @down.has(owner))
@@ -37,7 +55,9 @@ pub fn Cluster.write(edit self, id: NodeId, key: Key, take value: Text?) -> Entr
   require not @down.has(id)
 
   @tick()
+  spec before = @nodes
   entry = @nodes[id].write(@now + @skews[id], key, value)
+  proof step_is_sound(@ring, before, @nodes, id)
   @finish_step(id)
   entry
 }
@@ -46,6 +66,7 @@ pub fn Cluster.start_repair(edit self, id: NodeId, range: KeyRange) {
   require not @down.has(id)
 
   _ = @nodes[id].start_repair(@now, range)
+  proof step_is_sound(@ring, old @nodes, @nodes, id)
   @finish_step(id)
 }
 
@@ -53,6 +74,7 @@ pub fn Cluster.start_purge(edit self, id: NodeId) {
   require not @down.has(id)
 
   @nodes[id].start_purge(@now)
+  proof step_is_sound(@ring, old @nodes, @nodes, id)
   @finish_step(id)
 }
 
@@ -60,18 +82,21 @@ pub fn Cluster.merge_all(edit self, id: NodeId) {
   require not @down.has(id)
 
   @nodes[id].merge_all()
+  proof step_is_sound(@ring, old @nodes, @nodes, id)
   @audit.observe_merge(id, @nodes[id].replica.store.segments)
 }
 
 pub fn Cluster.crash(edit self, id: NodeId) {
   @down.add(id)
   @nodes[id].crash()
+  proof step_is_sound(@ring, old @nodes, @nodes, id)
   @finish_step(id)
 }
 
 pub fn Cluster.restart(edit self, id: NodeId) {
   if not @down.swap_remove(id) { return }
   @nodes[id].restart()
+  proof step_is_sound(@ring, old @nodes, @nodes, id)
   @finish_step(id)
 }
 
@@ -81,19 +106,41 @@ pub fn Cluster.wait(edit self, ticks: Int) {
 
 fn Cluster.tick(edit self) {
   @now += 1
-  for envelope in take @network.take_arrivals(@now) {
-    if @down.has(envelope.to) { continue }
-    @nodes[envelope.to].receive(@now, envelope.from, take envelope.message)
-    @finish_step(envelope.to)
+  arrivals = @network.take_arrivals(@now)
+  spec arrived = arrivals
+  for envelope in take arrivals {
+    invariant every fact: Fact {
+      if any_states(arrived, fact) { is_true(@nodes, fact) }
+    }
+
+    if not @down.has(envelope.to) { @deliver(envelope) }
   }
 
   for id in 0..@ring.nodes {
-    if @down.has(id) { continue }
-    @nodes[id].tick(@now)
-    @finish_step(id)
-    @nodes[id].merge_in_background(@now)
-    @audit.observe_merge(id, @nodes[id].replica.store.segments)
+    if not @down.has(id) { @tick_node(id) }
   }
+}
+
+fn Cluster.deliver(edit self, take envelope: Envelope) {
+  proved require every fact: Fact {
+    if states(envelope, fact) { is_true(@nodes, fact) }
+  }
+
+  Envelope { from, to, message } = take envelope
+  @nodes[to].receive(@now, from, message)
+  proof step_is_sound(@ring, old @nodes, @nodes, to)
+  @finish_step(to)
+}
+
+fn Cluster.tick_node(edit self, id: NodeId) {
+  @nodes[id].tick(@now)
+  proof step_is_sound(@ring, old @nodes, @nodes, id)
+  @finish_step(id)
+
+  spec before = @nodes
+  @nodes[id].merge_in_background(@now)
+  proof step_is_sound(@ring, before, @nodes, id)
+  @audit.observe_merge(id, @nodes[id].replica.store.segments)
 }
 
 fn Cluster.finish_step(edit self, id: NodeId) {

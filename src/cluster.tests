@@ -19,9 +19,12 @@ fn Trial.write(edit self, id: NodeId, key: Key, value: Text?) {
 
 fn Trial.expect_recovery(edit self) {
   ring = @cluster.ring
-  @cluster.network.faults = Faults {}
-  @cluster.network.isolated.clear()
-  for id in 0..ring.nodes { @cluster.restart(id) }
+  @cluster.set_faults(Faults {})
+  for id in 0..ring.nodes {
+    @cluster.rejoin(id)
+    @cluster.restart(id)
+  }
+
   @cluster.wait(time_limit)
 
   for arc in ring.split(ring.all_keys()) { @cluster.start_repair(ring.owners(arc.from)[0], arc) }
@@ -66,8 +69,8 @@ fn Trial.act(edit self, edit rng: random.Rng) {
     10 => @cluster.crash(id)
     11 => @cluster.skews[id] = i32(rng.between(-50, 50))
     // A short spell of long delays leaves stragglers that arrive several sessions later.
-    12 => @cluster.network.faults = Faults { drop: 10, duplicate: 50, delay: 150 }
-    13..=15 => @cluster.network.faults = Faults { drop: rng.below(30), duplicate: 20, delay: 2 }
+    12 => @cluster.set_faults(Faults { drop: 10, duplicate: 50, delay: 150 })
+    13..=15 => @cluster.set_faults(Faults { drop: rng.below(30), duplicate: 20, delay: 2 })
     16..=17 => @cluster.merge_all(id)
     18..=20 => @cluster.start_purge(id)
     else => @cluster.wait(rng.below(15))
@@ -86,10 +89,10 @@ test "whatever fails, a later repair brings every owner the winning writes" (see
 
 test "any node may crash at any tick of a session, while writes go on" {
   var trial = Trial { cluster: Cluster(Ring { nodes: 3, owners_per_key: 3, keys: 9 }, 1) }
-  trial.cluster.network.faults = Faults { drop: 100 }
+  trial.cluster.set_faults(Faults { drop: 100 })
   for id in 0..3 { trial.write(id, id, "only on n{id}") }
   trial.write(1, 0, none)
-  trial.cluster.network.faults = Faults {}
+  trial.cluster.set_faults(Faults {})
 
   trial.cluster.start_repair(0, KeyRange { from: 0, to: 3 })
   for tick in 0..each(0..10) { trial.write(tick % 3, 1, "during {tick}") }

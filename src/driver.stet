@@ -28,10 +28,10 @@ pub fn perform(edit cluster: Cluster, command: Command) -> Text {
     :purge(on) => for id in choose_nodes(cluster, on, edit output) { cluster.start_purge(id) }
     :crash(id) => cluster.crash(id)
     :restart(id) => cluster.restart(id)
-    :isolate(id) => cluster.network.isolated.add(id)
-    :rejoin(id) => _ = cluster.network.isolated.swap_remove(id)
+    :isolate(id) => cluster.isolate(id)
+    :rejoin(id) => cluster.rejoin(id)
     :skew(id, ticks) => cluster.skews[id] = ticks
-    :network(faults) => cluster.network.faults = faults
+    :network(faults) => cluster.set_faults(faults)
     :wait(ticks) => cluster.wait(ticks)
     :show(:status) => output = report.status(cluster)
     :show(:sessions) => output = report.sessions(cluster)

@@ -1,6 +1,6 @@
 // These tests run the real main on a simulated machine.
 import server/scenarios { CommandResult, run_command, start_command }
-import ./cluster { damage_disk, wipe_disk }
+import ./cluster { damage_disk, forge, wipe_disk }
 import ./message { Envelope }
 import ./samples { value }
 
@@ -181,7 +181,7 @@ test "a marker that goes while another owner has the value exits with 1" with sc
 test "a deleted value that comes back in a buffer exits with 1" with scenarios {
   var cluster = cluster_after(["put 1 v1", "delete 1", "repair", "wait 10", "purge", "wait 10"])
   wipe_disk(edit cluster, 1)
-  cluster.network.send(cluster.now, Envelope { from: 0, to: 1, message: :write(value(1, 1)) })
+  forge(edit cluster, Envelope { from: 0, to: 1, message: :write(value(1, 1)) })
   expect_breach(
     cluster,
     "wait 1",

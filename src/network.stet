@@ -1,6 +1,7 @@
 // A simulated network that loses, repeats and reorders messages. A seed decides which.
 import random
 import ./entry { NodeId }
+import ./fact { Fact, any_states, states }
 import ./message { Envelope }
 
 pub type Percent = Int where 0 <= it <= 100
@@ -19,9 +20,18 @@ pub type Network {
   rng: random.Rng,
 }
 
+// Some message that's on its way states this.
+pub spec fn Network.carries(self, fact: Fact) -> Bool {
+  any _, envelopes in @by_arrival { any_states(envelopes, fact) }
+}
+
 pub fn Network.new(seed: Int) -> Network { Network { rng: random.new(seed) } }
 
 pub fn Network.send(edit self, now: Int, take envelope: Envelope) {
+  claim every fact: Fact {
+    if @carries(fact) { (old self).carries(fact) or states(old envelope, fact) }
+  }
+
   // What a node sends to itself never touches the wire.
   if envelope.from == envelope.to { return @schedule(now + 1, envelope) }
 
@@ -37,6 +47,10 @@ pub fn Network.send(edit self, now: Int, take envelope: Envelope) {
 
 // Call this for every tick.
 pub fn Network.take_arrivals(edit self, now: Int) -> List<Envelope> {
+  claim every fact: Fact {
+    if @carries(fact) or any_states(result, fact) { (old self).carries(fact) }
+  }
+
   @by_arrival.swap_remove(now) else []
 }
 

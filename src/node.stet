@@ -2,6 +2,7 @@
 // and handed messages, and what it sends waits in its outbox until its changes are on disk.
 import ./differences { versions_of }
 import ./entry { Entry, Key, NodeId, Version }
+import ./fact { Fact, any_states, reply_states, request_states, states }
 import ./merging
 import ./message { Envelope, Message }
 import ./purge { Poll }
@@ -26,9 +27,9 @@ type Polling { poll: Poll, started: Int, resend_at: Int }
 type Merge { inputs: List<SegmentId>, done_at: Int }
 
 pub type Node {
-  id: NodeId,
-  ring: Ring,
-  pub readonly replica: Replica = Replica(),
+  pub readonly id: NodeId,
+  pub readonly ring: Ring,
+  pub readonly replica: Replica,
   // The sessions that this node has coordinated. This is on disk, and the fields below it aren't.
   pub readonly history: Map<SessionId, Record> = Map(),
   running: Map<SessionId, Running> = Map(),
@@ -46,7 +47,33 @@ pub type Node {
       and repairs_nothing(old @replica.store.segments, @replica.store.segments)
   }
   claim every method { keeps_records(old @history, @history) }
-  claim every method { moves_forward(old @replica, @replica) }
+  claim every method { is_later(old self, self) }
+  claim every method except [receive] { identical(@replica.heard, old @replica.heard) }
+  claim @replica.id == @id
+  // A node remembers only what it has heard, and says only what it knows.
+  claim every id, running in @running {
+    every fact: Fact {
+      if running.session.recalls(id, fact) { @replica.has_heard(fact) }
+    }
+  }
+  claim every fact: Fact {
+    if any_states(@outbox, fact) { @knows(fact) }
+  }
+
+// It's the same node, and what was true of it still is.
+pub spec fn is_later(before: Node, after: Node) -> Bool {
+  after.id == before.id
+    and after.ring == before.ring
+    and moves_forward(before.replica, after.replica)
+    and every fact: Fact {
+      if before.attests(fact) { after.attests(fact) }
+    }
+}
+
+pub spec fn Node.knows(self, fact: Fact) -> Bool { @replica.has_heard(fact) or @attests(fact) }
+
+// The fact is about this node, and it's true.
+pub spec fn Node.attests(self, fact: Fact) -> Bool { @replica.attests(fact) }
 
 // No session is forgotten, and a saved outcome never changes.
 spec fn keeps_records(before: Map<SessionId, Record>, after: Map<SessionId, Record>) -> Bool {
@@ -63,16 +90,27 @@ spec fn asks_owners(ring: Ring, poll: Poll) -> Bool {
   }
 }
 
-pub fn Node.new(id: NodeId, ring: Ring) -> Node { Node { id, ring } }
+pub fn Node.new(id: NodeId, ring: Ring) -> Node {
+  claim result.id == id and result.ring == ring
+  claim every fact: Fact { not result.replica.has_heard(fact) }
 
-pub fn Node.take_outbox(edit self) -> List<Envelope> { replace(edit @outbox, []) }
+  Node { id, ring, replica: Replica(id) }
+}
+
+pub fn Node.take_outbox(edit self) -> List<Envelope> {
+  claim every fact: Fact {
+    if any_states(result, fact) { @knows(fact) }
+  }
+
+  replace(edit @outbox, [])
+}
 
 // Saves a write or a deletion, and sends the other owners a copy.
 pub fn Node.write(edit self, wall_time: Int, key: Key, take value: Text?) -> Entry {
   owners = @ring.owners(key)
   if not owners.has(@id) { panic("a write goes to one of its key's owners") }
 
-  entry = @replica.write(@id, wall_time, key, value)
+  entry = @replica.write(wall_time, key, value)
   for owner in owners {
     if owner != @id { @send(owner, :write(entry)) }
   }
@@ -131,6 +169,14 @@ pub fn Node.receive(edit self, now: Int, from: NodeId, take message: Message) {
     }
   }
 
+  claim every fact: Fact {
+    if @replica.has_heard(fact) {
+      (old @replica).has_heard(fact)
+        or states(Envelope { from, to: @id, message: old message }, fact)
+    }
+  }
+
+  @replica.hear(proof_only(Envelope { from, to: @id, message }))
   match take message {
     :write(entry) => @replica.accept_copy(entry)
     :request(id, request) => if answer(edit @replica, id, request) is some(reply) {
@@ -213,6 +259,14 @@ pub fn Node.restart(edit self) {
 
 // An owner's answer to a coordinator, or none if the session is already over here.
 fn answer(edit replica: Replica, id: SessionId, request: Request) -> Reply? {
+  proved require every fact: Fact {
+    if request_states(replica.id, id, request, fact) { replica.has_heard(fact) }
+  }
+
+  claim every fact: Fact {
+    if result is some(reply) and reply_states(replica.id, id, reply, fact) { replica.knows(fact) }
+  }
+
   // An owner confirms a delivery only when all of it is on disk.
   claim if result is some(:stored) {
     request is :deliver(entries)
@@ -241,6 +295,10 @@ fn answer(edit replica: Replica, id: SessionId, request: Request) -> Reply? {
 }
 
 fn Node.receive_reply(edit self, now: Int, from: NodeId, id: SessionId, take reply: Reply) {
+  proved require every fact: Fact {
+    if reply_states(from, id, reply, fact) { @replica.has_heard(fact) }
+  }
+
   edit running = @running.get(id) else return
   match running.session.receive(from, reply) {
     :waiting => {}
@@ -310,5 +368,9 @@ fn Node.send_poll(edit self, now: Int, arc: KeyRange) {
 }
 
 fn Node.send(edit self, to: NodeId, take message: Message) {
+  proved require every fact: Fact {
+    if states(Envelope { from: @id, to, message }, fact) { @knows(fact) }
+  }
+
   @outbox.push(Envelope { from: @id, to, message })
 }

@@ -1,6 +1,8 @@
 // A node's part as an owner of keys: it takes writes, and holds ranges for repair sessions.
 // Every field is on disk except `buffer`.
 import ./entry { Entry, Key, NodeId, Stamp, Version }
+import ./fact { Fact, any_states, states }
+import ./message { Envelope }
 import ./ring { KeyRange }
 import ./run { Run }
 import ./segment { Label, SegmentId, SessionId, adds, holds, keeps, loses_nothing, repairs_nothing }
@@ -9,6 +11,7 @@ import ./store { Store }
 const buffer_capacity = 16
 
 pub type Replica {
+  pub readonly id: NodeId,
   pub readonly store: Store = Store(),
   // Copies of other nodes' writes, which nobody has been promised. A crash loses them.
   pub readonly buffer: List<Entry> = [],
@@ -22,13 +25,44 @@ pub type Replica {
   pub readonly joined: Map<SessionId, KeyRange> = Map(),
   // The sessions whose outcome it has heard. A late message mustn't reopen one.
   pub readonly closed: Set<SessionId> = Set(),
+  // Every message that this node has been handed, and every write that it has taken from a client.
+  pub readonly heard: ProofOnly<List<Envelope>> = proof_only([]),
+  pub readonly written: ProofOnly<List<Entry>> = proof_only([]),
 }
+  // No stamp is used twice.
+  claim every entry in @written { entry.stamp.time <= @clock }
+  claim every a in @written {
+    every b in @written { a.stamp != b.stamp or a == b }
+  }
+  // No entry is made up.
+  claim every entry in @buffer { @has_heard(:written(entry)) }
+  claim every label: Label, entry: Entry {
+    if @store.has_held(label, entry) { @knows(:written(entry)) }
+  }
   // No key is in two sessions at once.
   claim every a, a_range in @joined {
     every b, b_range in @joined { a == b or not a_range.overlaps(b_range) }
   }
   claim every session in @closed { not @joined.has(session) }
   claim every pub method { moves_forward(old self, self) }
+  claim every pub method except [hear] { identical(@heard, old @heard) }
+  // What's true of an owner stays true.
+  claim every pub method {
+    @id == old @id and every fact: Fact {
+      if (old self).attests(fact) { @attests(fact) }
+    }
+  }
+
+pub spec fn Replica.has_heard(self, fact: Fact) -> Bool { any_states(@heard, fact) }
+
+pub spec fn Replica.knows(self, fact: Fact) -> Bool { @has_heard(fact) or @attests(fact) }
+
+// The fact is about this owner, and it's true.
+pub spec fn Replica.attests(self, fact: Fact) -> Bool {
+  fact.source() == @id and match fact {
+    :written(entry) => @written.has(entry)
+  }
+}
 
 // The clock and the fence never go back. A session stays joined until it's closed, which is final.
 pub spec fn moves_forward(before: Replica, after: Replica) -> Bool {
@@ -48,7 +82,15 @@ pub spec fn is_same_on_disk(a: Replica, b: Replica) -> Bool {
     and a.fence == b.fence
 }
 
-pub fn Replica.new() -> Replica { Replica {} }
+pub fn Replica.new(id: NodeId) -> Replica { Replica { id } }
+
+pub fn Replica.hear(edit self, envelope: ProofOnly<Envelope>) {
+  claim every fact: Fact {
+    @has_heard(fact) == ((old self).has_heard(fact) or states(envelope, fact))
+  }
+
+  @heard = proof_only(@heard + [envelope])
+}
 
 spec fn Replica.has_unrepaired(self, entry: Entry) -> Bool {
   @buffer.has(entry) or holds(@store.segments, :unrepaired, entry)
@@ -62,21 +104,23 @@ pub fn Replica.read(self, key: Key) -> Text? {
 
 // Saves a client's write, or with no value its deletion. The stamp is later than any that this
 // node has saved, even if `now` is behind.
-pub fn Replica.write(edit self, writer: NodeId, now: Int, key: Key, take value: Text?) -> Entry {
+pub fn Replica.write(edit self, now: Int, key: Key, take value: Text?) -> Entry {
   claim result.key == key and result.value == old value
   claim keeps(@store.segments, :unrepaired, result)
-  claim result.stamp.time > old @clock
+  claim result.stamp.time > old @clock and @attests(:written(result))
   claim loses_nothing(old @store.segments, @store.segments)
   claim repairs_nothing(old @store.segments, @store.segments)
 
   @flush()
   @clock = max(now, @clock + 1)
-  entry = Entry { key, stamp: Stamp { time: @clock, writer }, value }
+  entry = Entry { key, stamp: Stamp { time: @clock, writer: @id }, value }
+  @written = proof_only(@written + [entry])
   @store.add_unrepaired([entry])
   entry
 }
 
 pub fn Replica.accept_copy(edit self, take entry: Entry) {
+  proved require @has_heard(:written(entry))
   claim if (old entry).stamp.time <= old @fence { identical(self, old self) }
   claim loses_nothing(old @store.segments, @store.segments)
   claim repairs_nothing(old @store.segments, @store.segments)
@@ -141,6 +185,7 @@ pub fn Replica.join(edit self, session: SessionId, range: KeyRange) -> Bool {
 
 // Saves a session's entries. Returns false if this node isn't in the session.
 pub fn Replica.receive(edit self, session: SessionId, entries: [Entry]) -> Bool {
+  proved require every entry in entries { @has_heard(:written(entry)) }
   claim if result {
     every entry in entries { keeps(@store.segments, :pending(session), entry) }
   }

@@ -52,9 +52,9 @@ test "a marker's verdict names what it's waiting for" {
   expect markers(cluster).contains("no: n1 holds an older value")
 
   cluster.merge_all(1)
-  cluster.network.isolated.add(1)
+  cluster.isolate(1)
   expect markers(cluster).contains("no: n1 is isolated")
 
-  cluster.network.isolated.clear()
+  cluster.rejoin(1)
   expect markers(cluster).contains("1 of 1 can be purged")
 }

@@ -3,7 +3,9 @@
 // lack, and it delivers those. This is all in memory, so a crash ends the session.
 import ./differences { Versions, is_difference, keep_newest, lacking }
 import ./entry { Entry, Key, NodeId }
+import ./fact { Fact, reply_states }
 import ./ring { KeyRange }
+import ./segment { SessionId }
 
 pub type Request = prepare(KeyRange) | fetch(List<Key>) | deliver(List<Entry>)
 pub type Reply = offer(Versions) | busy | entries(List<Entry>) | stored
@@ -51,6 +53,14 @@ pub spec fn Session.has_every_offer(self) -> Bool {
   every owner in @owners { @offers.has(owner) }
 }
 
+// What the replies so far have told this session, whose id is given.
+pub spec fn Session.recalls(self, _id: SessionId, fact: Fact) -> Bool {
+  match fact {
+    :written(entry) => @fetched.get(entry.key) == entry
+      or any _, request in @unanswered { request is :deliver(entries) and entries.has(entry) }
+  }
+}
+
 pub type Progress = waiting | next_round | ended(Outcome)
 
 pub fn Session.new(range: KeyRange, take owners: List<NodeId>) -> Session {
@@ -71,6 +81,12 @@ pub fn Session.receive(edit self, from: NodeId, take reply: Reply) -> Progress {
       or (node == from
         and old reply is :stored
         and (old @unanswered).get(from) is some(:deliver(_)))
+  }
+
+  claim every id: SessionId, fact: Fact {
+    if @recalls(id, fact) {
+      (old self).recalls(id, fact) or reply_states(from, id, old reply, fact)
+    }
   }
 
   claim @owners == old @owners
@@ -117,9 +133,16 @@ table answers(reply: Reply, request: Request) -> Bool {
   _                  | _           => false
 }
 
+spec fn learns_nothing(before: Session, after: Session) -> Bool {
+  every id: SessionId, fact: Fact {
+    if after.recalls(id, fact) { before.recalls(id, fact) }
+  }
+}
+
 // Asks for each entry that some owner lacks, from the first owner that has it.
 fn Session.start_fetching(edit self) {
   proved require @has_every_offer()
+  claim learns_nothing(old self, self)
 
   var wanted = Set<Key>(), keys_by_source = Map<NodeId, List<Key>>()
   for _, offer in @offers { wanted.extend(lacking(offer, @newest)) }
@@ -137,6 +160,7 @@ fn Session.start_fetching(edit self) {
 // An owner that lacks nothing gets an empty delivery, so that every owner confirms in the same way.
 fn Session.start_delivering(edit self) {
   proved require @has_every_offer()
+  claim learns_nothing(old self, self)
   claim every owner in @owners { @unanswered.get(owner) is some(:deliver(_)) }
 
   for owner in @owners {
@@ -149,6 +173,7 @@ fn Session.start_delivering(edit self) {
 fn delivery(offer: Versions, newest: Versions, fetched: Map<Key, Entry>) -> List<Entry> {
   proved require every key, entry in fetched { entry.key == key and newest.get(key) == entry.stamp }
   claim is_difference(result, offer, newest)
+  claim every entry in result { fetched.get(entry.key) == entry }
 
   keys = lacking(offer, newest)
   entries = keys.map(key => fetched[key])

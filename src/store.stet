@@ -32,6 +32,10 @@ pub type Store {
 
 // The entry is on this disk with this label, or once was.
 pub spec fn Store.has_held(self, label: Label, entry: Entry) -> Bool {
+  opaque
+
+  claim if holds(@segments, label, entry) { result }
+
   holds(@segments, label, entry) or holds(@past, label, entry)
 }
 
