@@ -7,7 +7,7 @@ import ./message { Envelope }
 import ./network { Faults, Network }
 import ./node { Node }
 import ./ring { KeyRange, Ring }
-import ./safety { is_sound, is_true, step_is_sound }
+import ./safety { is_sound, is_true, may_be_received, step_is_sound }
 
 pub type Cluster {
   pub readonly ring: Ring,
@@ -126,6 +126,7 @@ fn Cluster.deliver(edit self, take envelope: Envelope) {
     if states(envelope, fact) { is_true(@nodes, fact) }
   }
 
+  proof may_be_received(@ring, @nodes, envelope)
   Envelope { from, to, message } = take envelope
   @nodes[to].receive(@now, from, message)
   proof step_is_sound(@ring, old @nodes, @nodes, to)

@@ -1,9 +1,13 @@
 // Works out what a session has to move, from the versions that the owners have pending.
-import ./entry { Entry, Key, Stamp }
+import ./entry { Entry, Key, Stamp, Version }
 import ./run { Run }
 
 // The stamp of each key in some data. It's exact, where a hash could hide a difference.
 pub type Versions = Map<Key, Stamp>
+
+pub spec fn is_newer(version: Version, than: Versions) -> Bool {
+  if than.get(version.key) is some(stamp) { stamp.is_before(version.stamp) } else { true }
+}
 
 pub fn versions_of(run: Run) -> Versions {
   claim every entry in run.entries { result.get(entry.key) == entry.stamp }

@@ -1,6 +1,6 @@
 // The rules that each node follows. A node uses no clock or network of its own: it's told the time
 // and handed messages, and what it sends waits in its outbox until its changes are on disk.
-import ./differences { versions_of }
+import ./differences { Versions, is_newer, versions_of }
 import ./entry { Entry, Key, NodeId, Version }
 import ./fact { Fact, any_states, reply_states, request_states, states }
 import ./merging
@@ -36,6 +36,9 @@ pub type Node {
   polls: Map<KeyRange, Polling> = Map(),
   merge: Merge? = none,
   outbox: List<Envelope> = [],
+  // The versions that each session settled on, once it had every offer. Proofs remember these
+  // after the session has ended, or been lost in a crash.
+  pub readonly plans: ProofOnly<SpecMap<SessionId, Versions>> = proof_only(SpecMap()),
 }
   // No session's number is used again.
   claim every id, _ in @history { id.coordinator == @id and id.number <= @history.size }
@@ -50,6 +53,38 @@ pub type Node {
   claim every method { is_later(old self, self) }
   claim every method except [receive] { identical(@replica.heard, old @replica.heard) }
   claim @replica.id == @id
+  claim every _, record in @history { @ring.has_same_owners(record.range) }
+  // A session runs until it's decided, with all the owners of its range.
+  claim every id, running in @running {
+    @history.get(id) is some(record)
+      and record.outcome is none
+      and is_for(running.session, @ring, record.range)
+  }
+  claim every id, running in @running {
+    if @plans.get(id) is some(plan) {
+      running.session.has_every_offer() and identical(plan, running.session.newest)
+    } else {
+      not running.session.has_every_offer()
+    }
+  }
+  // Every owner made an offer for a plan, and the plan has the newest versions of those offers.
+  claim every id, _ in @plans { @history.has(id) }
+  claim every id: SessionId, owner: NodeId {
+    if @plans.get(id) is some(plan) and @has_invited(owner, id) {
+      @replica.has_heard(:joined(owner, id)) and every version: Version {
+        if is_newer(version, plan) { @replica.has_heard(:lacked(owner, id, version)) }
+      }
+    }
+  }
+  claim every id: SessionId, version: Version {
+    if @has_chosen(id, version) {
+      any owner: NodeId { @replica.has_heard(:had(owner, id, version)) }
+    }
+  }
+  // A commit is saved only once every owner has confirmed its delivery.
+  claim every id: SessionId {
+    if @outcome(id) is some(:committed(_)) { @is_confirmed(id) }
+  }
   // A node remembers only what it has heard, and says only what it knows.
   claim every id, running in @running {
     every fact: Fact {
@@ -73,7 +108,50 @@ pub spec fn is_later(before: Node, after: Node) -> Bool {
 pub spec fn Node.knows(self, fact: Fact) -> Bool { @replica.has_heard(fact) or @attests(fact) }
 
 // The fact is about this node, and it's true.
-pub spec fn Node.attests(self, fact: Fact) -> Bool { @replica.attests(fact) }
+pub spec fn Node.attests(self, fact: Fact) -> Bool {
+  match fact {
+    :invited(owner, id, range) => @has_invited(owner, id) and @history.get(id)?.range == range
+    :chosen(id, version) => @has_chosen(id, version)
+    :up_to_date(owner, id, key) => @plans.get(id) is some(plan)
+      and if plan.get(key) is some(stamp) {
+        @replica.has_heard(:had(owner, id, Version { key, stamp }))
+      }
+    :committed(id) => @outcome(id) is some(:committed(_))
+    :failed(id) => @outcome(id) is some(:failed(_))
+    else => @replica.attests(fact)
+  }
+}
+
+pub spec fn Node.outcome(self, id: SessionId) -> Outcome? { @history.get(id)?.outcome }
+
+pub spec fn Node.has_invited(self, owner: NodeId, id: SessionId) -> Bool {
+  @history.get(id) is some(record) and @ring.owns(owner, record.range.from)
+}
+
+pub spec fn Node.has_chosen(self, id: SessionId, version: Version) -> Bool {
+  @plans.get(id) is some(plan) and plan.get(version.key) == version.stamp
+}
+
+spec fn Node.is_confirmed(self, id: SessionId) -> Bool {
+  @plans.has(id) and every owner: NodeId {
+    if @has_invited(owner, id) { @replica.has_heard(:stored(owner, id)) }
+  }
+}
+
+spec fn is_for(session: Session, ring: Ring, range: KeyRange) -> Bool {
+  (every node: NodeId { session.owners.has(node) == ring.owns(node, range.from) })
+    and every _, request in session.unanswered {
+      if request is :prepare(asked) { asked == range }
+    }
+}
+
+// What a node takes on trust about a message. It depends on the other nodes, so src/safety.stet
+// proves it.
+pub spec fn Node.may_receive(self, message: Message) -> Bool {
+  if message is :request(id, :deliver(entries)) {
+    every entry in entries { @replica.may_receive(id, entry) }
+  }
+}
 
 // No session is forgotten, and a saved outcome never changes.
 spec fn keeps_records(before: Map<SessionId, Record>, after: Map<SessionId, Record>) -> Bool {
@@ -119,7 +197,7 @@ pub fn Node.write(edit self, wall_time: Int, key: Key, take value: Text?) -> Ent
 }
 
 pub fn Node.start_repair(edit self, now: Int, range: KeyRange) -> SessionId {
-  require @ring.is_in_one_arc(range)
+  if not @ring.is_in_one_arc(range) { panic("a session's range is in one arc") }
 
   // The record is saved before anything is sent, so a restart can't use the number again.
   id = SessionId { coordinator: @id, number: @history.size + 1 }
@@ -145,6 +223,8 @@ pub fn Node.start_purge(edit self, now: Int) {
 }
 
 pub fn Node.receive(edit self, now: Int, from: NodeId, take message: Message) {
+  proved require @may_receive(message)
+
   // Only a commit labels anything repaired, and only the answer to a poll takes anything away.
   claim old message is :commit(_)
     or repairs_nothing(old @replica.store.segments, @replica.store.segments)
@@ -234,7 +314,7 @@ pub fn Node.crash(edit self) {
   claim is_same_on_disk(old @replica, @replica) and identical(@history, old @history)
 
   @replica.crash()
-  self = Node { id: @id, ring: @ring, replica: @replica, history: @history }
+  self = Node { id: @id, ring: @ring, replica: @replica, history: @history, plans: @plans }
 }
 
 // No owner can have promoted a session that has no saved outcome, so it's safe to fail those.
@@ -259,6 +339,10 @@ pub fn Node.restart(edit self) {
 
 // An owner's answer to a coordinator, or none if the session is already over here.
 fn answer(edit replica: Replica, id: SessionId, request: Request) -> Reply? {
+  proved require if request is :deliver(entries) {
+    every entry in entries { replica.may_receive(id, entry) }
+  }
+
   proved require every fact: Fact {
     if request_states(replica.id, id, request, fact) { replica.has_heard(fact) }
   }
@@ -300,7 +384,18 @@ fn Node.receive_reply(edit self, now: Int, from: NodeId, id: SessionId, take rep
   }
 
   edit running = @running.get(id) else return
-  match running.session.receive(from, reply) {
+  progress = running.session.receive(from, reply)
+  spec session = running.session
+  prove every version: Version {
+    if session.newest.get(version.key) == version.stamp {
+      any owner, _ in session.offers { session.recalls(id, :had(owner, id, version)) }
+    }
+  }
+
+  @plans = proof_only(
+    if session.has_every_offer() { @plans.with_entry(id, session.newest) } else { @plans }
+  )
+  match progress {
     :waiting => {}
     :next_round => @send_requests(now, id)
     :ended(outcome) => @decide(id, outcome)
@@ -317,6 +412,7 @@ fn Node.send_requests(edit self, now: Int, id: SessionId) {
 // The owners are told once. One that doesn't hear asks until it does.
 fn Node.decide(edit self, id: SessionId, take outcome: Outcome) {
   require @history.get(id) is some(record) and record.outcome is none
+  proved require if outcome is :committed(_) { @is_confirmed(id) }
   claim @history.get(id)?.outcome == old outcome
   claim every other: SessionId {
     other == id or @history.get(other) == (old @history).get(other)

@@ -44,6 +44,36 @@ pub type Replica {
     every b, b_range in @joined { a == b or not a_range.overlaps(b_range) }
   }
   claim every session in @closed { not @joined.has(session) }
+  // It joins only when it's invited, and leaves only when it's told the outcome.
+  claim every session, range in @joined { @has_heard(:invited(@id, session, range)) }
+  claim every session in @closed {
+    @has_heard(:committed(session)) or @has_heard(:failed(session))
+  }
+  // Data is pending only during its session and in its range, and is kept until the session ends.
+  claim every session: SessionId, entry: Entry {
+    if holds(@store.segments, :pending(session), entry) { @joined.has(session) }
+  }
+  claim every session: SessionId, entry: Entry {
+    if @store.has_held(:pending(session), entry) {
+      if @joined.get(session) is some(range) {
+        range.has(entry.key) and keeps(@store.segments, :pending(session), entry)
+      } else {
+        @closed.has(session) and any range: KeyRange {
+          @has_heard(:invited(@id, session, range)) and range.has(entry.key)
+        }
+      }
+    }
+  }
+  // An entry is repaired only as the newest of its key in a session that committed.
+  claim every entry: Entry {
+    if @store.has_held(:repaired, entry) {
+      any session: SessionId {
+        @has_heard(:committed(session))
+          and @closed.has(session)
+          and @store.was_newest(session, entry)
+      }
+    }
+  }
   claim every pub method { moves_forward(old self, self) }
   claim every pub method except [hear] { identical(@heard, old @heard) }
   // What's true of an owner stays true.
@@ -61,6 +91,28 @@ pub spec fn Replica.knows(self, fact: Fact) -> Bool { @has_heard(fact) or @attes
 pub spec fn Replica.attests(self, fact: Fact) -> Bool {
   fact.source() == @id and match fact {
     :written(entry) => @written.has(entry)
+    :joined(_, session) => @has_met(session)
+    :had(_, session, version) => @store.has_had(session, version)
+    :lacked(_, session, version) => @has_met(session)
+      and (not @store.has_had(session, version) or @has_heard(:chosen(session, version)))
+    :stored(_, session) => @has_stored(session)
+    else => false
+  }
+}
+
+pub spec fn Replica.has_met(self, session: SessionId) -> Bool {
+  @joined.has(session) or @closed.has(session)
+}
+
+// For each key, it was told that it needs nothing, or it has saved the version that was chosen.
+pub spec fn Replica.has_stored(self, session: SessionId) -> Bool {
+  every key: Key {
+    @has_heard(:up_to_date(@id, session, key)) or any chosen: Entry, own: Entry {
+      chosen.key == key
+        and @has_heard(:chosen(session, chosen.version()))
+        and @store.has_held(:pending(session), own)
+        and own.covers(chosen)
+    }
   }
 }
 
@@ -133,6 +185,7 @@ pub fn Replica.accept_copy(edit self, take entry: Entry) {
 pub fn Replica.flush(edit self) {
   claim (old @store.segments).is_prefix_of(@store.segments)
   claim @clock >= old @clock
+  claim every session: SessionId { @store.pending(session) == (old @store).pending(session) }
   claim adds(old @store.segments, @store.segments, :unrepaired, old @buffer)
   claim repairs_nothing(old @store.segments, @store.segments)
 
@@ -154,6 +207,8 @@ pub fn Replica.crash(edit self) {
 // Sets the range's unrepaired data aside for a session. Returns false if another session has part
 // of the range, or this one is over. Asking again changes nothing.
 pub fn Replica.join(edit self, session: SessionId, range: KeyRange) -> Bool {
+  proved require @has_heard(:invited(@id, session, range))
+
   // The session gets all of the range's unrepaired data, and nothing else.
   claim if result and not (old @joined).has(session) {
     every entry: Entry {
@@ -183,9 +238,19 @@ pub fn Replica.join(edit self, session: SessionId, range: KeyRange) -> Bool {
   true
 }
 
+// What an owner takes on trust about an entry in a delivery.
+pub spec fn Replica.may_receive(self, session: SessionId, entry: Entry) -> Bool {
+  if @joined.get(session) is some(range) { range.has(entry.key) }
+}
+
 // Saves a session's entries. Returns false if this node isn't in the session.
 pub fn Replica.receive(edit self, session: SessionId, entries: [Entry]) -> Bool {
-  proved require every entry in entries { @has_heard(:written(entry)) }
+  proved require every entry in entries {
+    @has_heard(:written(entry))
+      and @has_heard(:chosen(session, entry.version()))
+      and @may_receive(session, entry)
+  }
+
   claim if result {
     every entry in entries { keeps(@store.segments, :pending(session), entry) }
   }
@@ -201,6 +266,8 @@ pub fn Replica.receive(edit self, session: SessionId, entries: [Entry]) -> Bool 
 }
 
 pub fn Replica.commit(edit self, session: SessionId) {
+  proved require @has_heard(:committed(session))
+
   // From here on, no copy that one of the session's markers covers is accepted.
   claim if (old @joined).has(session) {
     every entry in (old @store).pending(session).entries {
@@ -210,15 +277,35 @@ pub fn Replica.commit(edit self, session: SessionId) {
 
   claim loses_nothing(old @store.segments, @store.segments)
 
-  if not @leave(session) { return }
-  @fence = latest_time(@fence, @store.pending(session).entries.filter(entry => entry.is_marker()))
+  if @joined.has(session) {
+    // Buffered copies got in ahead of the fence, so promotion has to see them.
+    @flush()
+    @fence = latest_time(@fence, @store.pending(session).entries.filter(entry => entry.is_marker()))
+    spec agreed = @store.pending(session)
+    prove agreed == (old @store).pending(session)
+    prove every entry in agreed.entries {
+      if entry.is_marker() { entry.stamp.time <= @fence }
+    }
 
-  // Buffered copies got in ahead of the fence, so promotion has to see them.
-  @flush()
-  @store.promote(session)
+    prove every entry in agreed.entries { @store.was_newest(session, entry) }
+    spec before = @store
+    @store.promote(session)
+    prove every other: SessionId, entry: Entry {
+      @store.has_held(:pending(other), entry) == before.has_held(:pending(other), entry)
+    }
+
+    prove every other: SessionId, entry: Entry {
+      @store.was_newest(other, entry) == before.was_newest(other, entry)
+    }
+
+    _ = @joined.swap_remove(session)
+  }
+
+  @closed.add(session)
 }
 
 pub fn Replica.abort(edit self, session: SessionId) {
+  proved require @has_heard(:failed(session))
   claim every label: Label, entry: Entry {
     if holds(old @store.segments, label, entry) {
       holds(@store.segments, label, entry) or holds(@store.segments, :unrepaired, entry)
@@ -228,13 +315,8 @@ pub fn Replica.abort(edit self, session: SessionId) {
   claim loses_nothing(old @store.segments, @store.segments)
   claim repairs_nothing(old @store.segments, @store.segments)
 
-  if @leave(session) { @store.give_back(session) }
-}
-
-// Returns whether this node was in the session.
-fn Replica.leave(edit self, session: SessionId) -> Bool {
+  if @joined.swap_remove(session) is not none { @store.give_back(session) }
   @closed.add(session)
-  @joined.swap_remove(session) is not none
 }
 
 fn latest_time(at_least: Int, entries: [Entry]) -> Int {

@@ -45,6 +45,7 @@ spec fn Ring.steps_between(self, from: Int, to: Int) -> Int {
 }
 
 pub spec fn Ring.has_same_owners(self, range: KeyRange) -> Bool {
+  opaque
   every node: NodeId, key: Key {
     if range.has(key) { @owns(node, key) == @owns(node, range.from) }
   }

@@ -3,7 +3,7 @@
 // lack, and it delivers those. This is all in memory, so a crash ends the session.
 import ./differences { Versions, is_difference, keep_newest, lacking }
 import ./entry { Entry, Key, NodeId }
-import ./fact { Fact, reply_states }
+import ./fact { Fact, offer_states, reply_states }
 import ./ring { KeyRange }
 import ./segment { SessionId }
 
@@ -54,10 +54,12 @@ pub spec fn Session.has_every_offer(self) -> Bool {
 }
 
 // What the replies so far have told this session, whose id is given.
-pub spec fn Session.recalls(self, _id: SessionId, fact: Fact) -> Bool {
+pub spec fn Session.recalls(self, id: SessionId, fact: Fact) -> Bool {
   match fact {
     :written(entry) => @fetched.get(entry.key) == entry
       or any _, request in @unanswered { request is :deliver(entries) and entries.has(entry) }
+    :stored(owner, session) => session == id and @confirmed.has(owner)
+    else => @offers.get(fact.source()) is some(offer) and offer_states(id, offer, fact)
   }
 }
 
@@ -65,6 +67,9 @@ pub type Progress = waiting | next_round | ended(Outcome)
 
 pub fn Session.new(range: KeyRange, take owners: List<NodeId>) -> Session {
   claim result.owners == old owners and result.confirmed.is_empty()
+  claim result.offers.is_empty()
+    and every _, request in result.unanswered { request == :prepare(range) }
+  claim every id: SessionId, fact: Fact { not result.recalls(id, fact) }
 
   Session { unanswered: Map.of(owners, owner => (owner, Request.prepare(range))), owners }
 }
@@ -73,7 +78,7 @@ pub fn Session.new(range: KeyRange, take owners: List<NodeId>) -> Session {
 pub fn Session.receive(edit self, from: NodeId, take reply: Reply) -> Progress {
   // A session commits only when every owner has confirmed its delivery.
   claim if result is :ended(:committed(_)) {
-    every owner in @owners { @confirmed.has(owner) }
+    @has_every_offer() and every owner in @owners { @confirmed.has(owner) }
   }
 
   claim every node in @confirmed {
@@ -87,6 +92,12 @@ pub fn Session.receive(edit self, from: NodeId, take reply: Reply) -> Progress {
     if @recalls(id, fact) {
       (old self).recalls(id, fact) or reply_states(from, id, old reply, fact)
     }
+  }
+
+  // Once every offer is in, what the session will repair is settled.
+  claim if (old self).has_every_offer() { @has_every_offer() and identical(@newest, old @newest) }
+  claim every owner, request in @unanswered {
+    if request is :prepare(_) { (old @unanswered).get(owner) == request }
   }
 
   claim @owners == old @owners

@@ -39,6 +39,20 @@ pub spec fn Store.has_held(self, label: Label, entry: Entry) -> Bool {
   holds(@segments, label, entry) or holds(@past, label, entry)
 }
 
+pub spec fn Store.has_had(self, session: SessionId, version: Version) -> Bool {
+  any entry: Entry {
+    @has_held(:pending(session), entry) and entry.version() == version
+  }
+}
+
+// Of all that has been pending for the session, this is the newest entry for its key.
+pub spec fn Store.was_newest(self, session: SessionId, entry: Entry) -> Bool {
+  opaque
+  @has_held(:pending(session), entry) and every other: Entry {
+    if @has_held(:pending(session), other) and other.key == entry.key { entry.covers(other) }
+  }
+}
+
 pub fn Store.new() -> Store {
   claim every label: Label, entry: Entry { not result.has_held(label, entry) }
 
@@ -63,6 +77,7 @@ pub fn Store.newest(self, key: Key) -> Entry? {
 // Saves new data, which no session has seen.
 pub fn Store.add_unrepaired(edit self, entries: [Entry]) {
   claim adds(old @segments, @segments, :unrepaired, entries)
+  claim every session: SessionId { @pending(session) == (old self).pending(session) }
   claim (old @segments).is_prefix_of(@segments)
   claim repairs_nothing(old @segments, @segments)
 
@@ -152,6 +167,13 @@ pub fn Store.give_back(edit self, session: SessionId) {
   claim every label: Label, entry: Entry {
     if holds(old @segments, label, entry) {
       holds(@segments, if label == :pending(session) { :unrepaired } else { label }, entry)
+    }
+  }
+
+  claim every label: Label, entry: Entry {
+    if holds(@segments, label, entry) {
+      holds(old @segments, label, entry)
+        or (label == :unrepaired and holds(old @segments, :pending(session), entry))
     }
   }
 
