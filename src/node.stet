@@ -95,10 +95,16 @@ pub type Node {
     if any_states(@outbox, fact) { @knows(fact) }
   }
 
-// It's the same node, and what was true of it still is.
+// It's the same node, what was true of it still is, and a decided session has chosen nothing more.
 pub spec fn is_later(before: Node, after: Node) -> Bool {
   after.id == before.id
     and after.ring == before.ring
+    and keeps_records(before.history, after.history)
+    and (every id: SessionId, version: Version {
+      if after.has_chosen(id, version) {
+        before.has_chosen(id, version) or before.outcome(id) is none
+      }
+    })
     and moves_forward(before.replica, after.replica)
     and every fact: Fact {
       if before.attests(fact) { after.attests(fact) }

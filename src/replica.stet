@@ -74,10 +74,34 @@ pub type Replica {
       }
     }
   }
-  claim every pub method { moves_forward(old self, self) }
-  claim every pub method except [hear] { identical(@heard, old @heard) }
+  // A session that commits here repairs the newest entry of each of its keys.
+  claim every session: SessionId, entry: Entry {
+    if @closed.has(session) and @store.has_held(:pending(session), entry) {
+      @has_heard(:failed(session)) or any own: Entry {
+        @store.has_held(:pending(session), own)
+          and @store.has_held(:repaired, own)
+          and own.covers(entry)
+      }
+    }
+  }
+  // Once a marker is repaired, whatever is left under it is repaired too, and so is never sent.
+  claim every label: Label, entry: Entry {
+    if holds(@store.segments, label, entry) and label != :repaired {
+      not @store.is_obsolete(entry.version())
+    }
+  }
+  claim every entry in @buffer { not @store.is_obsolete(entry.version()) }
+  // The clock keeps new writes from going under it, and the fence keeps copies out.
+  claim every label: Label, entry: Entry {
+    if @store.has_held(label, entry) { entry.stamp.time <= @clock }
+  }
+  claim every entry: Entry {
+    if @store.has_held(:repaired, entry) and entry.is_marker() { entry.stamp.time <= @fence }
+  }
+  claim every method { moves_forward(old self, self) }
+  claim every method except [hear] { identical(@heard, old @heard) }
   // What's true of an owner stays true.
-  claim every pub method {
+  claim every method {
     @id == old @id and every fact: Fact {
       if (old self).attests(fact) { @attests(fact) }
     }
@@ -116,13 +140,19 @@ pub spec fn Replica.has_stored(self, session: SessionId) -> Bool {
   }
 }
 
-// The clock and the fence never go back. A session stays joined until it's closed, which is final.
+// The clock and the fence never go back. A session stays joined until it's closed, which is final,
+// and until then nothing in its range is repaired.
 pub spec fn moves_forward(before: Replica, after: Replica) -> Bool {
   after.clock >= before.clock
     and after.fence >= before.fence
     and (every session in before.closed { after.closed.has(session) })
     and every session, range in before.joined {
-      after.joined.get(session) == range or after.closed.has(session)
+      after.closed.has(session)
+        or (after.joined.get(session) == range and every entry: Entry {
+          if range.has(entry.key) and after.store.has_held(:repaired, entry) {
+            before.store.has_held(:repaired, entry)
+          }
+        })
     }
 }
 
@@ -184,7 +214,7 @@ pub fn Replica.accept_copy(edit self, take entry: Entry) {
 
 pub fn Replica.flush(edit self) {
   claim (old @store.segments).is_prefix_of(@store.segments)
-  claim @clock >= old @clock
+  claim @clock >= old @clock and @buffer.is_empty()
   claim every session: SessionId { @store.pending(session) == (old @store).pending(session) }
   claim adds(old @store.segments, @store.segments, :unrepaired, old @buffer)
   claim repairs_nothing(old @store.segments, @store.segments)
@@ -240,7 +270,9 @@ pub fn Replica.join(edit self, session: SessionId, range: KeyRange) -> Bool {
 
 // What an owner takes on trust about an entry in a delivery.
 pub spec fn Replica.may_receive(self, session: SessionId, entry: Entry) -> Bool {
-  if @joined.get(session) is some(range) { range.has(entry.key) }
+  if @joined.get(session) is some(range) {
+    range.has(entry.key) and not @store.is_obsolete(entry.version())
+  }
 }
 
 // Saves a session's entries. Returns false if this node isn't in the session.
@@ -277,30 +309,53 @@ pub fn Replica.commit(edit self, session: SessionId) {
 
   claim loses_nothing(old @store.segments, @store.segments)
 
-  if @joined.has(session) {
-    // Buffered copies got in ahead of the fence, so promotion has to see them.
-    @flush()
-    @fence = latest_time(@fence, @store.pending(session).entries.filter(entry => entry.is_marker()))
-    spec agreed = @store.pending(session)
-    prove agreed == (old @store).pending(session)
-    prove every entry in agreed.entries {
+  if not @joined.has(session) { return @closed.add(session) }
+  @fence = latest_time(@fence, @store.pending(session).entries.filter(entry => entry.is_marker()))
+
+  // Buffered copies got in ahead of the fence, so promotion has to see them.
+  @flush()
+  @promote(session)
+}
+
+fn Replica.promote(edit self, session: SessionId) {
+  proved require @has_heard(:committed(session)), @joined.has(session), @buffer.is_empty()
+  proved require if @store.pending(session) returns pending {
+    every entry in pending.entries {
       if entry.is_marker() { entry.stamp.time <= @fence }
     }
-
-    prove every entry in agreed.entries { @store.was_newest(session, entry) }
-    spec before = @store
-    @store.promote(session)
-    prove every other: SessionId, entry: Entry {
-      @store.has_held(:pending(other), entry) == before.has_held(:pending(other), entry)
-    }
-
-    prove every other: SessionId, entry: Entry {
-      @store.was_newest(other, entry) == before.was_newest(other, entry)
-    }
-
-    _ = @joined.swap_remove(session)
   }
 
+  claim loses_nothing(old @store.segments, @store.segments)
+
+  @store.promote(session)
+  spec agreed = (old @store).pending(session)
+  prove every entry in agreed.entries { (old @store).was_newest(session, entry) }
+  prove every entry in agreed.entries {
+    every other, range in @joined { range.has(entry.key) == (other == session) }
+  }
+
+  prove every entry: Entry {
+    @store.has_held(:repaired, entry)
+      == ((old @store).has_held(:repaired, entry) or agreed.entries.has(entry))
+  }
+
+  prove every other: SessionId, entry: Entry {
+    @store.has_held(:pending(other), entry) == (old @store).has_held(:pending(other), entry)
+  }
+
+  prove every other: SessionId, entry: Entry {
+    @store.was_newest(other, entry) == (old @store).was_newest(other, entry)
+  }
+
+  prove every label: Label, entry: Entry {
+    if holds(@store.segments, label, entry) and label != :repaired {
+      holds(old @store.segments, label, entry) and not agreed.covers(entry)
+    }
+  } by {
+    cases label
+  }
+
+  _ = @joined.swap_remove(session)
   @closed.add(session)
 }
 

@@ -53,6 +53,17 @@ pub spec fn Store.was_newest(self, session: SessionId, entry: Entry) -> Bool {
   }
 }
 
+// A later deletion marker for the key has been repaired here, whether or not it's been purged
+// since.
+pub spec fn Store.is_obsolete(self, version: Version) -> Bool {
+  any marker: Entry {
+    @has_held(:repaired, marker)
+      and marker.is_marker()
+      and marker.key == version.key
+      and version.stamp.is_before(marker.stamp)
+  }
+}
+
 pub fn Store.new() -> Store {
   claim every label: Label, entry: Entry { not result.has_held(label, entry) }
 
