@@ -31,3 +31,5 @@ pub fn Entry.covers(self, other: Entry) -> Bool {
 pub spec fn Version.hides(self, entry: Entry) -> Bool {
   entry.key == @key and entry.value is not none and entry.stamp.is_before(@stamp)
 }
+
+pub spec fn Version.marker(self) -> Entry { Entry { key: @key, stamp: @stamp, value: none } }

@@ -14,13 +14,15 @@ pub spec type Fact =
   | written(Entry)  // A client made this write.
   // These are about an owner.
   | joined(NodeId, SessionId)
-  | had(NodeId, SessionId, Version)       // It has had this pending.
-  | lacked(NodeId, SessionId, Version)    // It can only get this from the session.
-  | stored(NodeId, SessionId)             // It has saved its delivery.
+  | had(NodeId, SessionId, Version)        // It has had this pending.
+  | lacked(NodeId, SessionId, Version)     // It can only get this from the session.
+  | stored(NodeId, SessionId)              // It has saved its delivery.
+  | asked(NodeId, owner: NodeId, Version)  // It has repaired this marker, whose key `owner` owns.
+  | cleared(NodeId, Version)               // It has repaired this marker, and has no older value.
   // These are about a session's coordinator.
-  | invited(NodeId, SessionId, KeyRange)  // That's the session's range, and this node owns it.
-  | chosen(SessionId, Version)            // That's the newest of all the offers for its key.
-  | up_to_date(NodeId, SessionId, Key)    // This owner needs no delivery of the key.
+  | invited(NodeId, SessionId, KeyRange)   // That's the session's range, and this node owns it.
+  | chosen(SessionId, Version)             // That's the newest of all the offers for its key.
+  | up_to_date(NodeId, SessionId, Key)     // This owner needs no delivery of the key.
   | committed(SessionId)
   | failed(SessionId)
 
@@ -28,6 +30,7 @@ pub spec fn Fact.source(self) -> NodeId {
   match self {
     :written(entry) => entry.stamp.writer
     :joined(owner, _) | :had(owner, _, _) | :lacked(owner, _, _) | :stored(owner, _) => owner
+    :asked(node, _, _) | :cleared(node, _) => node
     :invited(_, id, _) | :chosen(id, _) | :up_to_date(_, id, _) => id.coordinator
     :committed(id) | :failed(id) => id.coordinator
   }
@@ -38,9 +41,15 @@ pub spec fn states(envelope: Envelope, fact: Fact) -> Bool {
     :write(entry) => fact == :written(entry)
     :request(id, request) => request_states(envelope.to, id, request, fact)
     :reply(id, reply) => reply_states(envelope.from, id, reply, fact)
+    :ask_outcome(_) => false
     :commit(id) => fact == :committed(id)
     :abort(id) => fact == :failed(id)
-    else => false
+    :ask_purge(_, markers) => fact is :asked(node, owner, marker)
+      and node == envelope.from
+      and owner == envelope.to
+      and markers.has(marker)
+    :allow_purge(_, markers) =>
+      fact is :cleared(owner, marker) and owner == envelope.from and markers.has(marker)
   }
 }
 

@@ -44,6 +44,20 @@ pub type Node {
   claim every id, _ in @history { id.coordinator == @id and id.number <= @history.size }
   // A poll asks all the owners of its markers.
   claim every _, polling in @polls { asks_owners(@ring, polling.poll) }
+  claim every _, polling in @polls {
+    every marker in polling.poll.markers { @replica.has_repaired(marker) }
+  }
+  claim every _, polling in @polls {
+    every owner: NodeId, marker: Version {
+      if polling.poll.has_allowed(owner, marker) { @replica.has_heard(:cleared(owner, marker)) }
+    }
+  }
+  // It has purged only markers that every owner allowed.
+  claim every marker in @replica.purged {
+    @replica.has_repaired(marker) and every owner: NodeId {
+      if @ring.owns(owner, marker.key) { @replica.has_heard(:cleared(owner, marker)) }
+    }
+  }
   // Nothing but a message takes any data away, or labels any repaired.
   claim every pub method except [receive] {
     loses_nothing(old @replica.store.segments, @replica.store.segments)
@@ -124,6 +138,8 @@ pub spec fn Node.attests(self, fact: Fact) -> Bool {
       }
     :committed(id) => @outcome(id) is some(:committed(_))
     :failed(id) => @outcome(id) is some(:failed(_))
+    :asked(node, owner, marker) =>
+      node == @id and @replica.has_repaired(marker) and @ring.owns(owner, marker.key)
     else => @replica.attests(fact)
   }
 }
@@ -154,8 +170,12 @@ spec fn is_for(session: Session, ring: Ring, range: KeyRange) -> Bool {
 // What a node takes on trust about a message. It depends on the other nodes, so src/safety.stet
 // proves it.
 pub spec fn Node.may_receive(self, message: Message) -> Bool {
-  if message is :request(id, :deliver(entries)) {
-    every entry in entries { @replica.may_receive(id, entry) }
+  match message {
+    :request(id, :deliver(entries)) => every entry in entries { @replica.may_receive(id, entry) }
+    :ask_purge(_, markers) => every marker in markers {
+      @replica.has_repaired(marker) or awaits_repair(@replica.store.segments, marker)
+    }
+    else => true
   }
 }
 
@@ -236,23 +256,8 @@ pub fn Node.receive(edit self, now: Int, from: NodeId, take message: Message) {
     or repairs_nothing(old @replica.store.segments, @replica.store.segments)
   claim old message is :allow_purge(_, _)
     or loses_nothing(old @replica.store.segments, @replica.store.segments)
-
-  // That takes only repaired markers that the poll asked about, and that every owner has allowed.
-  claim every label: Label, entry: Entry {
-    if old message is :allow_purge(arc, markers)
-        and holds(old @replica.store.segments, label, entry)
-        and not holds(@replica.store.segments, label, entry) {
-      label == :repaired
-        and entry.is_marker()
-        and (old @polls).get(arc) is some(polling)
-        and polling.poll.markers.has(entry.version())
-        and every owner: NodeId {
-          if @ring.owns(owner, entry.key) {
-            polling.poll.has_allowed(owner, entry.version())
-              or (owner == from and markers.has(entry.version()))
-          }
-        }
-    }
+  claim if old message is :allow_purge(arc, markers) {
+    takes_only_approved(old self, self, from, arc, markers)
   }
 
   claim every fact: Fact {
@@ -453,12 +458,46 @@ fn allowed(replica: Replica, markers: [Version]) -> List<Version> {
   markers.filter(marker => replica.store.objection(marker) is none)
 }
 
+// An answer takes only repaired markers that the poll asked about, and that every owner has
+// allowed.
+spec fn takes_only_approved(
+  before: Node,
+  after: Node,
+  from: NodeId,
+  arc: KeyRange,
+  answer: [Version],
+) -> Bool {
+  every label: Label, entry: Entry {
+    if holds(before.replica.store.segments, label, entry)
+        and not holds(after.replica.store.segments, label, entry) {
+      label == :repaired
+        and entry.is_marker()
+        and after.replica.purged.has(entry.version())
+        and before.polls.get(arc) is some(polling)
+        and polling.poll.is_approved_with(from, answer, entry.version())
+    }
+  }
+}
+
 fn Node.receive_allowed(edit self, from: NodeId, arc: KeyRange, markers: [Version]) {
+  proved require every marker in markers { @replica.has_heard(:cleared(from, marker)) }
+  claim takes_only_approved(old self, self, from, arc, markers)
+  claim repairs_nothing(old @replica.store.segments, @replica.store.segments)
+
   edit polling = @polls.get(arc) else return
+  spec poll = polling.poll
   polling.poll.receive(from, markers)
   if not polling.poll.silent_owners().is_empty() { return }
 
-  @replica.purge(polling.poll.approved())
+  approved = polling.poll.approved()
+  prove every marker in approved { poll.is_approved_with(from, markers, marker) }
+  prove every marker in approved {
+    @replica.has_repaired(marker) and every owner: NodeId {
+      if @ring.owns(owner, marker.key) { @replica.has_heard(:cleared(owner, marker)) }
+    }
+  }
+
+  @replica.purge(approved)
   _ = @polls.swap_remove(arc)
 }
 

@@ -5,7 +5,10 @@ import ./fact { Fact, any_states, states }
 import ./message { Envelope }
 import ./ring { KeyRange }
 import ./run { Run }
-import ./segment { Label, SegmentId, SessionId, adds, holds, keeps, loses_nothing, repairs_nothing }
+import ./segment {
+  Label, SegmentId, SessionId, adds, awaits_repair, has_older_value, holds, keeps, loses_nothing,
+  repairs_nothing, survives,
+}
 import ./store { Store }
 
 const buffer_capacity = 16
@@ -25,10 +28,17 @@ pub type Replica {
   pub readonly joined: Map<SessionId, KeyRange> = Map(),
   // The sessions whose outcome it has heard. A late message mustn't reopen one.
   pub readonly closed: Set<SessionId> = Set(),
-  // Every message that this node has been handed, and every write that it has taken from a client.
+  // Every message that it has been handed, write that it has taken and marker that it has purged.
   pub readonly heard: ProofOnly<List<Envelope>> = proof_only([]),
   pub readonly written: ProofOnly<List<Entry>> = proof_only([]),
+  pub readonly purged: ProofOnly<List<Version>> = proof_only([]),
 }
+  // An entry only ever gives way to a newer one, or goes with a marker that's purged.
+  claim every label: Label, entry: Entry {
+    if @store.has_held(label, entry) {
+      survives(@store.segments, entry) or any marker in @purged { marker.marker().covers(entry) }
+    }
+  }
   // No stamp is used twice.
   claim every entry in @written { entry.stamp.time <= @clock }
   claim every a in @written {
@@ -100,6 +110,7 @@ pub type Replica {
   }
   claim every method { moves_forward(old self, self) }
   claim every method except [hear] { identical(@heard, old @heard) }
+  claim every method except [purge] { @purged == old @purged }
   // What's true of an owner stays true.
   claim every method {
     @id == old @id and every fact: Fact {
@@ -120,8 +131,13 @@ pub spec fn Replica.attests(self, fact: Fact) -> Bool {
     :lacked(_, session, version) => @has_met(session)
       and (not @store.has_had(session, version) or @has_heard(:chosen(session, version)))
     :stored(_, session) => @has_stored(session)
+    :cleared(_, marker) => @has_repaired(marker) and not has_older_value(@store.segments, marker)
     else => false
   }
+}
+
+pub spec fn Replica.has_repaired(self, marker: Version) -> Bool {
+  @store.has_held(:repaired, marker.marker())
 }
 
 pub spec fn Replica.has_met(self, session: SessionId) -> Bool {
@@ -178,10 +194,39 @@ spec fn Replica.has_unrepaired(self, entry: Entry) -> Bool {
   @buffer.has(entry) or holds(@store.segments, :unrepaired, entry)
 }
 
+pub spec fn Replica.has(self, entry: Entry) -> Bool {
+  @buffer.has(entry) or any label: Label { holds(@store.segments, label, entry) }
+}
+
+pub spec fn Replica.is_newest(self, entry: Entry) -> Bool {
+  @has(entry) and every other: Entry {
+    if @has(other) and other.key == entry.key { entry.covers(other) }
+  }
+}
+
 pub fn Replica.read(self, key: Key) -> Text? {
+  // It gives the newest entry's value, and nothing if there's no entry.
+  claim result is none or any entry: Entry { @has(entry) and entry.key == key }
+  claim every entry: Entry {
+    if @has(entry) and entry.key == key {
+      any newest: Entry {
+        @is_newest(newest) and newest.key == key and newest.value == result
+      }
+    }
+  }
+
   var found = @buffer.filter(entry => entry.key == key)
   if @store.newest(key) is some(saved) { found.push(saved) }
-  Run.of(found).get(key)?.value
+  prove every entry in found { @has(entry) and entry.key == key }
+  prove every entry: Entry {
+    if @has(entry) and entry.key == key {
+      any own in found { own.covers(entry) }
+    }
+  }
+
+  newest = Run.of(found)
+  prove if newest.get(key) is some(entry) { @is_newest(entry) }
+  newest.get(key)?.value
 }
 
 // Saves a client's write, or with no value its deletion. The stamp is later than any that this
@@ -226,7 +271,19 @@ pub fn Replica.flush(edit self) {
 
 pub fn Replica.merge(edit self, ids: [SegmentId]) -> Bool { @store.merge(ids) }
 
-pub fn Replica.purge(edit self, markers: [Version]) { @store.purge(markers) }
+pub fn Replica.purge(edit self, markers: [Version]) {
+  claim @purged == old @purged + markers
+  claim every label: Label, entry: Entry {
+    if holds(old @store.segments, label, entry) and not holds(@store.segments, label, entry) {
+      label == :repaired and entry.is_marker() and markers.has(entry.version())
+    }
+  }
+
+  claim repairs_nothing(old @store.segments, @store.segments)
+
+  @store.purge(markers)
+  @purged = proof_only(@purged + markers)
+}
 
 pub fn Replica.crash(edit self) {
   claim is_same_on_disk(old self, self) and @buffer.is_empty()

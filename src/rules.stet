@@ -1,9 +1,9 @@
 // The rules that span nodes. Each is proved of every Cluster, so it holds after any commands and
 // crashes, whichever messages were lost, repeated or late. src/safety.stet has the argument.
 import ./cluster { Cluster }
-import ./entry { Entry, NodeId }
+import ./entry { Entry, NodeId, Version }
 import ./safety { is_true, owners_agree }
-import ./segment { Label, SessionId }
+import ./segment { Label, SessionId, survives }
 
 // The entry is on this node's disk, or once was.
 spec fn has_stored(cluster: Cluster, node: NodeId, entry: Entry) -> Bool {
@@ -37,5 +37,26 @@ pub proof fn repaired_data_reached_every_owner(
     }
   } by {
     owners_agree(cluster.ring, cluster.nodes, id, entry, holder, owner)
+  }
+}
+
+// Every owner has repaired the marker, and none has an older value, on disk or in its buffer.
+spec fn is_safely_deleted(cluster: Cluster, marker: Version) -> Bool {
+  every owner: NodeId {
+    if cluster.ring.owns(owner, marker.key) {
+      cluster.nodes.get(owner) is some(node)
+        and node.replica.has_repaired(marker)
+        and not any entry: Entry { node.replica.has(entry) and marker.hides(entry) }
+    }
+  }
+}
+
+// Rules 4 and 5: that's so when any node purges the marker, and at every moment afterward.
+pub proof fn a_purged_marker_hides_nothing(cluster: Cluster, node: NodeId, marker: Version) {
+  require node < cluster.nodes.size, cluster.nodes[node].replica.purged.has(marker)
+  claim is_safely_deleted(cluster, marker)
+
+  prove every owner: NodeId {
+    if cluster.ring.owns(owner, marker.key) { is_true(cluster.nodes, :cleared(owner, marker)) }
   }
 }

@@ -5,7 +5,7 @@ import ./fact { Fact, states }
 import ./message { Envelope }
 import ./node { Node, is_later }
 import ./ring { Ring }
-import ./segment { Label, SessionId, holds, keeps }
+import ./segment { Label, SessionId, awaits_repair, holds, keeps }
 
 pub spec fn is_true(nodes: [Node], fact: Fact) -> Bool {
   fact.source() < nodes.size and nodes[fact.source()].attests(fact)
@@ -321,6 +321,16 @@ pub proof fn may_be_received(ring: Ring, nodes: [Node], envelope: Envelope) {
     prove every entry in entries { nodes[envelope.to].replica.may_receive(id, entry) } by {
       prove states(envelope, :chosen(id, entry.version()))
       chosen_is_in_range(ring, nodes, id, entry.version())
+    }
+  }
+
+  if envelope.message is :ask_purge(_, markers) {
+    replica = nodes[envelope.to].replica
+    prove every marker in markers {
+      replica.has_repaired(marker) or awaits_repair(replica.store.segments, marker)
+    } by {
+      prove is_true(nodes, :asked(envelope.from, envelope.to, marker))
+      is_repaired_or_pending(ring, nodes, marker.marker(), envelope.from, envelope.to)
     }
   }
 }

@@ -73,7 +73,7 @@ pub fn Store.new() -> Store {
 // The newest entry for a key, whatever its label.
 pub fn Store.newest(self, key: Key) -> Entry? {
   claim if result is some(found) {
-    found.key == key and @segments.any(segment => segment.run.entries.has(found))
+    found.key == key and any segment in @segments { holds(@segments, segment.label, found) }
   }
 
   claim every label: Label, entry: Entry {
@@ -239,8 +239,7 @@ pub fn Store.promote(edit self, session: SessionId) {
 
 pub fn Store.repaired_markers(self, range: KeyRange) -> List<Version> {
   claim every marker in result {
-    range.has(marker.key)
-      and holds(@segments, :repaired, Entry { key: marker.key, stamp: marker.stamp, value: none })
+    range.has(marker.key) and holds(@segments, :repaired, marker.marker())
   }
 
   @select(:repaired, entry => entry.is_marker() and range.has(entry.key))
