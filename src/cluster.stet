@@ -53,6 +53,11 @@ pub fn Cluster.live_owner(self, key: Key) -> NodeId? {
 // A write takes a tick, so that on clocks that agree, the later of two writes wins.
 pub fn Cluster.write(edit self, id: NodeId, key: Key, take value: Text?) -> Entry {
   require not @down.has(id)
+  claim if succeeds {
+    result.key == key
+      and result.value == old value
+      and @nodes[id].replica.store.has_held(:unrepaired, result)
+  }
 
   @tick()
   spec before = @nodes

@@ -24,6 +24,11 @@ pub fn Entry.is_marker(self) -> Bool { @value is none }
 
 // Whether this is the same write as `other`, or a later one to the same key.
 pub fn Entry.covers(self, other: Entry) -> Bool {
+  // The code and its claims share this test, so it has a claim of its own.
+  claim result
+    == (@key == other.key
+      and (@stamp.time, @stamp.writer) >= (other.stamp.time, other.stamp.writer))
+
   @key == other.key and not @stamp.is_before(other.stamp)
 }
 

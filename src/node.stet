@@ -211,6 +211,9 @@ pub fn Node.take_outbox(edit self) -> List<Envelope> {
 
 // Saves a write or a deletion, and sends the other owners a copy.
 pub fn Node.write(edit self, wall_time: Int, key: Key, take value: Text?) -> Entry {
+  claim result.key == key and result.value == old value
+  claim holds(@replica.store.segments, :unrepaired, result)
+
   owners = @ring.owners(key)
   if not owners.has(@id) { panic("a write goes to one of its key's owners") }
 
@@ -375,6 +378,18 @@ fn answer(edit replica: Replica, id: SessionId, request: Request) -> Reply? {
     }
   }
 
+  claim loses_nothing(old replica.store.segments, replica.store.segments)
+  claim repairs_nothing(old replica.store.segments, replica.store.segments)
+  claim moves_forward(old replica, replica) and replica.id == old replica.id
+  claim identical(replica.heard, old replica.heard) and replica.purged == old replica.purged
+  claim every fact: Fact {
+    if (old replica).attests(fact) { replica.attests(fact) }
+  }
+
+  claim every marker: Version {
+    if (old replica).has_repaired(marker) { replica.has_repaired(marker) }
+  }
+
   match request {
     :prepare(range) => {
       if not replica.join(id, range) { return :busy }
@@ -449,11 +464,19 @@ fn Node.tell_outcome(edit self, id: SessionId, to: NodeId) {
 }
 
 fn allowed(replica: Replica, markers: [Version]) -> List<Version> {
-  // An owner allows a purge only if it's done repairing the marker, and has no older value.
-  claim every marker in result {
-    not awaits_repair(replica.store.segments, marker)
-      and not has_older_value(replica.store.segments, marker)
+  proved require every marker in markers {
+    replica.has_repaired(marker) or awaits_repair(replica.store.segments, marker)
   }
+
+  // An owner allows a purge exactly when it's done repairing the marker, and has no older value.
+  claim every marker: Version {
+    result.has(marker)
+      == (markers.has(marker)
+        and not awaits_repair(replica.store.segments, marker)
+        and not has_older_value(replica.store.segments, marker))
+  }
+
+  claim every marker in result { replica.attests(:cleared(replica.id, marker)) }
 
   markers.filter(marker => replica.store.objection(marker) is none)
 }

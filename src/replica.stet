@@ -110,6 +110,7 @@ pub type Replica {
   }
   claim every method { moves_forward(old self, self) }
   claim every method except [hear] { identical(@heard, old @heard) }
+  claim every method except [write] { @written == old @written }
   claim every method except [purge] { @purged == old @purged }
   // What's true of an owner stays true.
   claim every method {
@@ -233,7 +234,7 @@ pub fn Replica.read(self, key: Key) -> Text? {
 // node has saved, even if `now` is behind.
 pub fn Replica.write(edit self, now: Int, key: Key, take value: Text?) -> Entry {
   claim result.key == key and result.value == old value
-  claim keeps(@store.segments, :unrepaired, result)
+  claim holds(@store.segments, :unrepaired, result)
   claim result.stamp.time > old @clock and @attests(:written(result))
   claim loses_nothing(old @store.segments, @store.segments)
   claim repairs_nothing(old @store.segments, @store.segments)
@@ -313,6 +314,7 @@ pub fn Replica.join(edit self, session: SessionId, range: KeyRange) -> Bool {
   }
 
   claim result == @joined.has(session)
+  claim result or @closed.has(session) or any _, held in @joined { held.overlaps(range) }
   claim loses_nothing(old @store.segments, @store.segments)
   claim repairs_nothing(old @store.segments, @store.segments)
 
@@ -340,6 +342,7 @@ pub fn Replica.receive(edit self, session: SessionId, entries: [Entry]) -> Bool 
       and @may_receive(session, entry)
   }
 
+  claim result == @joined.has(session)
   claim if result {
     every entry in entries { keeps(@store.segments, :pending(session), entry) }
   }

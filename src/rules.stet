@@ -60,3 +60,43 @@ pub proof fn a_purged_marker_hides_nothing(cluster: Cluster, node: NodeId, marke
     if cluster.ring.owns(owner, marker.key) { is_true(cluster.nodes, :cleared(owner, marker)) }
   }
 }
+
+// Rule 3: whatever has been on a disk is still there, unless a later write has replaced it, or it
+// was deleted on every owner.
+pub proof fn no_write_is_lost(cluster: Cluster, node: NodeId, entry: Entry) {
+  require has_stored(cluster, node, entry)
+  claim survives(cluster.nodes[node].replica.store.segments, entry) or any marker: Version {
+    marker.marker().covers(entry) and is_safely_deleted(cluster, marker)
+  }
+
+  prove every marker in cluster.nodes[node].replica.purged {
+    is_safely_deleted(cluster, marker)
+  } by {
+    a_purged_marker_hides_nothing(cluster, node, marker)
+  }
+}
+
+// Rule 5, as a client sees it. Once a deletion has left one disk without a trace, no owner answers
+// a read with a value from before it.
+pub proof fn a_deleted_value_is_never_read(
+  cluster: Cluster,
+  node: NodeId,
+  deletion: Entry,
+  owner: NodeId,
+) {
+  require deletion.is_marker(), has_stored(cluster, node, deletion)
+  require not survives(cluster.nodes[node].replica.store.segments, deletion)
+  require cluster.ring.owns(owner, deletion.key)
+  claim if cluster.nodes[owner].replica.read(deletion.key) is some(value) {
+    any write: Entry {
+      is_true(cluster.nodes, :written(write)) and write.value == value and write.covers(deletion)
+    }
+  }
+
+  no_write_is_lost(cluster, node, deletion)
+  prove every entry: Entry {
+    if cluster.nodes[owner].replica.has(entry) {
+      is_true(cluster.nodes, :written(entry)) and not deletion.version().hides(entry)
+    }
+  }
+}

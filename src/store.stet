@@ -287,6 +287,11 @@ pub fn Store.purge(edit self, markers: [Version]) {
     }
   }
 
+  // Each one goes unless there's an objection.
+  claim every marker in markers {
+    if (old self).objection(marker) is none { not holds(@segments, :repaired, marker.marker()) }
+  }
+
   doomed = Set.of(markers.filter(marker => @objection(marker) is none))
   @remember()
   @remove(:repaired, entry => entry.is_marker() and doomed.has(entry.version()))
