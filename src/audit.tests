@@ -97,3 +97,21 @@ test "after a purge, an older value may not come back in a buffer" {
     key: 1,
   }
 }
+
+test "a repaired value may not go outside a merge" {
+  var audit = new_audit()
+  audit.observe(1, [made(1, :unrepaired, [value(1, 1)])])
+  audit.observe(0, [made(1, :repaired, [value(1, 1)])])
+  expect audit.observe(0, []) fails Violation { breach: :lost, node: 0, key: 1 }
+}
+
+test "a merge may not copy in an entry from a segment that it leaves" {
+  var audit = new_audit()
+  unrepaired = made(1, :unrepaired, [value(1, 1)])
+  audit.observe(0, [unrepaired])
+  expect audit.observe_merge(0, [unrepaired, made(2, :repaired, [value(1, 1)])]) fails Violation {
+    breach: :mixed_labels,
+    node: 0,
+    key: 1,
+  }
+}

@@ -1,7 +1,7 @@
 // Whole clusters under faults. The audit checks every step of these runs. At the end of each, the
 // cluster is healed, repaired and purged, and has to agree with a plain map of the writes.
 import random
-import ./network { Faults }
+import ./network { Faults, in_flight }
 import ./node { time_limit }
 
 // A cluster, and the write that should win for each key.
@@ -84,6 +84,27 @@ test "whatever fails, a later repair brings every owner the winning writes" (see
   ring = Ring { nodes, owners_per_key: rng.between(1, nodes), keys: rng.between(nodes, 6) }
   var trial = Trial { cluster: Cluster(ring, seed) }
   for _ in 0..200 { trial.act(edit rng) }
+  trial.expect_recovery()
+}
+
+// The proofs say nothing of a step that panics, or of whether the cluster ever gets anywhere.
+test "any old message may come again, and no node panics or gets stuck" (seed: Int) {
+  set_time_limit(120s)
+  var rng = random.new(seed), overheard = List<Envelope>()
+  var trial = Trial {
+    cluster: Cluster(Ring { nodes: 3, owners_per_key: rng.between(2, 3), keys: 4 }, seed),
+  }
+
+  for _ in 0..100 {
+    trial.act(edit rng)
+    overheard.append(in_flight(trial.cluster.network))
+    for _ in 0..3 {
+      if rng.choice(overheard) is some(envelope) {
+        trial.cluster.network.send(trial.cluster.now, envelope)
+      }
+    }
+  }
+
   trial.expect_recovery()
 }
 
