@@ -19,6 +19,7 @@ pub type Cluster {
   pub skews: List<i32>,
   pub readonly audit: Audit,
 }
+  // The rules in src/rules.stet follow from these.
   claim is_sound(@ring, @nodes)
   claim every fact: Fact {
     if @network.carries(fact) { is_true(@nodes, fact) }

@@ -1,5 +1,7 @@
 // The rules that each node follows. A node uses no clock or network of its own: it's told the time
 // and handed messages, and what it sends waits in its outbox until its changes are on disk.
+part node_terms
+
 import ./differences { Versions, is_newer, versions_of }
 import ./entry { Entry, Key, NodeId, Version }
 import ./fact { Fact, any_states, reply_states, request_states, states }
@@ -40,8 +42,25 @@ pub type Node {
   // after the session has ended, or been lost in a crash.
   pub readonly plans: ProofOnly<SpecMap<SessionId, Versions>> = proof_only(SpecMap()),
 }
-  // No session's number is used again.
-  claim every id, _ in @history { id.coordinator == @id and id.number <= @history.size }
+  claim @replica.id == @id
+  // No step, not even a crash, changes a saved outcome or takes back what the node has said.
+  claim every method { keeps_records(old @history, @history) }
+  claim every method { is_later(old self, self) }
+  // Nothing but a message takes any data away, or labels any repaired.
+  claim every pub method except [receive] {
+    loses_nothing(old @replica.store.segments, @replica.store.segments)
+      and repairs_nothing(old @replica.store.segments, @replica.store.segments)
+  }
+  // A node remembers only what it has heard, and says only what it knows.
+  claim every id, running in @running {
+    every fact: Fact {
+      if running.session.recalls(id, fact) { @replica.has_heard(fact) }
+    }
+  }
+  claim every fact: Fact {
+    if any_states(@outbox, fact) { @knows(fact) }
+  }
+  claim every method except [receive] { identical(@replica.heard, old @replica.heard) }
   // A poll asks all the owners of its markers.
   claim every _, polling in @polls { asks_owners(@ring, polling.poll) }
   claim every _, polling in @polls {
@@ -58,15 +77,8 @@ pub type Node {
       if @ring.owns(owner, marker.key) { @replica.has_heard(:cleared(owner, marker)) }
     }
   }
-  // Nothing but a message takes any data away, or labels any repaired.
-  claim every pub method except [receive] {
-    loses_nothing(old @replica.store.segments, @replica.store.segments)
-      and repairs_nothing(old @replica.store.segments, @replica.store.segments)
-  }
-  claim every method { keeps_records(old @history, @history) }
-  claim every method { is_later(old self, self) }
-  claim every method except [receive] { identical(@replica.heard, old @replica.heard) }
-  claim @replica.id == @id
+  // No session's number is used again.
+  claim every id, _ in @history { id.coordinator == @id and id.number <= @history.size }
   claim every _, record in @history { @ring.has_same_owners(record.range) }
   // A session runs until it's decided, with all the owners of its range.
   claim every id, running in @running {
@@ -99,100 +111,6 @@ pub type Node {
   claim every id: SessionId {
     if @outcome(id) is some(:committed(_)) { @is_confirmed(id) }
   }
-  // A node remembers only what it has heard, and says only what it knows.
-  claim every id, running in @running {
-    every fact: Fact {
-      if running.session.recalls(id, fact) { @replica.has_heard(fact) }
-    }
-  }
-  claim every fact: Fact {
-    if any_states(@outbox, fact) { @knows(fact) }
-  }
-
-// It's the same node, what was true of it still is, and a decided session has chosen nothing more.
-pub spec fn is_later(before: Node, after: Node) -> Bool {
-  after.id == before.id
-    and after.ring == before.ring
-    and keeps_records(before.history, after.history)
-    and (every id: SessionId, version: Version {
-      if after.has_chosen(id, version) {
-        before.has_chosen(id, version) or before.outcome(id) is none
-      }
-    })
-    and moves_forward(before.replica, after.replica)
-    and every fact: Fact {
-      if before.attests(fact) { after.attests(fact) }
-    }
-}
-
-pub spec fn Node.knows(self, fact: Fact) -> Bool { @replica.has_heard(fact) or @attests(fact) }
-
-// The fact is about this node, and it's true.
-pub spec fn Node.attests(self, fact: Fact) -> Bool {
-  match fact {
-    :invited(owner, id, range) => @has_invited(owner, id) and @history.get(id)?.range == range
-    :chosen(id, version) => @has_chosen(id, version)
-    :up_to_date(owner, id, key) => @plans.get(id) is some(plan)
-      and if plan.get(key) is some(stamp) {
-        @replica.has_heard(:had(owner, id, Version { key, stamp }))
-      }
-    :committed(id) => @outcome(id) is some(:committed(_))
-    :failed(id) => @outcome(id) is some(:failed(_))
-    :asked(node, owner, marker) =>
-      node == @id and @replica.has_repaired(marker) and @ring.owns(owner, marker.key)
-    else => @replica.attests(fact)
-  }
-}
-
-pub spec fn Node.outcome(self, id: SessionId) -> Outcome? { @history.get(id)?.outcome }
-
-pub spec fn Node.has_invited(self, owner: NodeId, id: SessionId) -> Bool {
-  @history.get(id) is some(record) and @ring.owns(owner, record.range.from)
-}
-
-pub spec fn Node.has_chosen(self, id: SessionId, version: Version) -> Bool {
-  @plans.get(id) is some(plan) and plan.get(version.key) == version.stamp
-}
-
-spec fn Node.is_confirmed(self, id: SessionId) -> Bool {
-  @plans.has(id) and every owner: NodeId {
-    if @has_invited(owner, id) { @replica.has_heard(:stored(owner, id)) }
-  }
-}
-
-spec fn is_for(session: Session, ring: Ring, range: KeyRange) -> Bool {
-  (every node: NodeId { session.owners.has(node) == ring.owns(node, range.from) })
-    and every _, request in session.unanswered {
-      if request is :prepare(asked) { asked == range }
-    }
-}
-
-// What a node takes on trust about a message. It depends on the other nodes, so src/safety.stet
-// proves it.
-pub spec fn Node.may_receive(self, message: Message) -> Bool {
-  match message {
-    :request(id, :deliver(entries)) => every entry in entries { @replica.may_receive(id, entry) }
-    :ask_purge(_, markers) => every marker in markers {
-      @replica.has_repaired(marker) or awaits_repair(@replica.store.segments, marker)
-    }
-    else => true
-  }
-}
-
-// No session is forgotten, and a saved outcome never changes.
-spec fn keeps_records(before: Map<SessionId, Record>, after: Map<SessionId, Record>) -> Bool {
-  every id, was in before {
-    after.get(id) is some(record)
-      and record.range == was.range
-      and (was.outcome is none or record.outcome == was.outcome)
-  }
-}
-
-spec fn asks_owners(ring: Ring, poll: Poll) -> Bool {
-  every marker in poll.markers {
-    every node: NodeId { poll.owners.has(node) == ring.owns(node, marker.key) }
-  }
-}
 
 pub fn Node.new(id: NodeId, ring: Ring) -> Node {
   claim result.id == id and result.ring == ring
@@ -378,6 +296,7 @@ fn answer(edit replica: Replica, id: SessionId, request: Request) -> Reply? {
     }
   }
 
+  // The rest passes on what every method of Replica claims.
   claim loses_nothing(old replica.store.segments, replica.store.segments)
   claim repairs_nothing(old replica.store.segments, replica.store.segments)
   claim moves_forward(old replica, replica) and replica.id == old replica.id
@@ -479,27 +398,6 @@ fn allowed(replica: Replica, markers: [Version]) -> List<Version> {
   claim every marker in result { replica.attests(:cleared(replica.id, marker)) }
 
   markers.filter(marker => replica.store.objection(marker) is none)
-}
-
-// An answer takes only repaired markers that the poll asked about, and that every owner has
-// allowed.
-spec fn takes_only_approved(
-  before: Node,
-  after: Node,
-  from: NodeId,
-  arc: KeyRange,
-  answer: [Version],
-) -> Bool {
-  every label: Label, entry: Entry {
-    if holds(before.replica.store.segments, label, entry)
-        and not holds(after.replica.store.segments, label, entry) {
-      label == :repaired
-        and entry.is_marker()
-        and after.replica.purged.has(entry.version())
-        and before.polls.get(arc) is some(polling)
-        and polling.poll.is_approved_with(from, answer, entry.version())
-    }
-  }
 }
 
 fn Node.receive_allowed(edit self, from: NodeId, arc: KeyRange, markers: [Version]) {

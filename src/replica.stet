@@ -1,5 +1,7 @@
 // A node's part as an owner of keys: it takes writes, and holds ranges for repair sessions.
 // Every field is on disk except `buffer`.
+part replica_terms
+
 import ./entry { Entry, Key, NodeId, Stamp, Version }
 import ./fact { Fact, any_states, states }
 import ./message { Envelope }
@@ -109,6 +111,7 @@ pub type Replica {
     if @store.has_held(:repaired, entry) and entry.is_marker() { entry.stamp.time <= @fence }
   }
   claim every method { moves_forward(old self, self) }
+  // Just one method adds to each of the lists that proofs keep.
   claim every method except [hear] { identical(@heard, old @heard) }
   claim every method except [write] { @written == old @written }
   claim every method except [purge] { @purged == old @purged }
@@ -119,68 +122,6 @@ pub type Replica {
     }
   }
 
-pub spec fn Replica.has_heard(self, fact: Fact) -> Bool { any_states(@heard, fact) }
-
-pub spec fn Replica.knows(self, fact: Fact) -> Bool { @has_heard(fact) or @attests(fact) }
-
-// The fact is about this owner, and it's true.
-pub spec fn Replica.attests(self, fact: Fact) -> Bool {
-  fact.source() == @id and match fact {
-    :written(entry) => @written.has(entry)
-    :joined(_, session) => @has_met(session)
-    :had(_, session, version) => @store.has_had(session, version)
-    :lacked(_, session, version) => @has_met(session)
-      and (not @store.has_had(session, version) or @has_heard(:chosen(session, version)))
-    :stored(_, session) => @has_stored(session)
-    :cleared(_, marker) => @has_repaired(marker) and not has_older_value(@store.segments, marker)
-    else => false
-  }
-}
-
-pub spec fn Replica.has_repaired(self, marker: Version) -> Bool {
-  @store.has_held(:repaired, marker.marker())
-}
-
-pub spec fn Replica.has_met(self, session: SessionId) -> Bool {
-  @joined.has(session) or @closed.has(session)
-}
-
-// For each key, it was told that it needs nothing, or it has saved the version that was chosen.
-pub spec fn Replica.has_stored(self, session: SessionId) -> Bool {
-  every key: Key {
-    @has_heard(:up_to_date(@id, session, key)) or any chosen: Entry, own: Entry {
-      chosen.key == key
-        and @has_heard(:chosen(session, chosen.version()))
-        and @store.has_held(:pending(session), own)
-        and own.covers(chosen)
-    }
-  }
-}
-
-// The clock and the fence never go back. A session stays joined until it's closed, which is final,
-// and until then nothing in its range is repaired.
-pub spec fn moves_forward(before: Replica, after: Replica) -> Bool {
-  after.clock >= before.clock
-    and after.fence >= before.fence
-    and (every session in before.closed { after.closed.has(session) })
-    and every session, range in before.joined {
-      after.closed.has(session)
-        or (after.joined.get(session) == range and every entry: Entry {
-          if range.has(entry.key) and after.store.has_held(:repaired, entry) {
-            before.store.has_held(:repaired, entry)
-          }
-        })
-    }
-}
-
-pub spec fn is_same_on_disk(a: Replica, b: Replica) -> Bool {
-  identical(a.store, b.store)
-    and identical(a.joined, b.joined)
-    and identical(a.closed, b.closed)
-    and a.clock == b.clock
-    and a.fence == b.fence
-}
-
 pub fn Replica.new(id: NodeId) -> Replica { Replica { id } }
 
 pub fn Replica.hear(edit self, envelope: ProofOnly<Envelope>) {
@@ -189,20 +130,6 @@ pub fn Replica.hear(edit self, envelope: ProofOnly<Envelope>) {
   }
 
   @heard = proof_only(@heard + [envelope])
-}
-
-spec fn Replica.has_unrepaired(self, entry: Entry) -> Bool {
-  @buffer.has(entry) or holds(@store.segments, :unrepaired, entry)
-}
-
-pub spec fn Replica.has(self, entry: Entry) -> Bool {
-  @buffer.has(entry) or any label: Label { holds(@store.segments, label, entry) }
-}
-
-pub spec fn Replica.is_newest(self, entry: Entry) -> Bool {
-  @has(entry) and every other: Entry {
-    if @has(other) and other.key == entry.key { entry.covers(other) }
-  }
 }
 
 pub fn Replica.read(self, key: Key) -> Text? {
@@ -325,13 +252,6 @@ pub fn Replica.join(edit self, session: SessionId, range: KeyRange) -> Bool {
   @store.split_out(session, range)
   @joined[session] = range
   true
-}
-
-// What an owner takes on trust about an entry in a delivery.
-pub spec fn Replica.may_receive(self, session: SessionId, entry: Entry) -> Bool {
-  if @joined.get(session) is some(range) {
-    range.has(entry.key) and not @store.is_obsolete(entry.version())
-  }
 }
 
 // Saves a session's entries. Returns false if this node isn't in the session.

@@ -1,4 +1,8 @@
 // Why the rules in src/rules.stet follow from what's proved of each node alone.
+//
+// Every step keeps `is_sound`, which has two parts. The first is that all that a node has heard is
+// true. From that alone, the owners of a committed session promote the same entries. The second is
+// that no session brings an owner a value that it has already repaired a marker over.
 import ./differences { is_newer }
 import ./entry { Entry, NodeId, Version }
 import ./fact { Fact, states }
