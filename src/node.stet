@@ -60,7 +60,7 @@ pub type Node {
   claim every fact: Fact {
     if any_states(@outbox, fact) { @knows(fact) }
   }
-  claim every method except [receive] { identical(@replica.heard, old @replica.heard) }
+  claim every method except [receive, hear] { identical(@replica.heard, old @replica.heard) }
   // A poll asks all the owners of its markers.
   claim every _, polling in @polls { asks_owners(@ring, polling.poll) }
   claim every _, polling in @polls {
@@ -188,7 +188,7 @@ pub fn Node.receive(edit self, now: Int, from: NodeId, take message: Message) {
     }
   }
 
-  @replica.hear(proof_only(Envelope { from, to: @id, message }))
+  @hear(proof_only(Envelope { from, to: @id, message }))
   match take message {
     :write(entry) => @replica.accept_copy(entry)
     :request(id, request) => if answer(edit @replica, id, request) is some(reply) {
@@ -201,6 +201,21 @@ pub fn Node.receive(edit self, now: Int, from: NodeId, take message: Message) {
     :ask_purge(arc, markers) => @send(from, :allow_purge(arc, allowed(@replica, markers)))
     :allow_purge(arc, markers) => @receive_allowed(from, arc, markers)
   }
+
+  // So whatever was in the outbox already is still known.
+  prove every fact: Fact {
+    if (old self).knows(fact) { @knows(fact) }
+  }
+}
+
+// Only proofs see what this changes.
+fn Node.hear(edit self, envelope: ProofOnly<Envelope>) {
+  claim is_same_on_disk(old @replica, @replica) and identical(@polls, old @polls)
+  claim every fact: Fact {
+    @replica.has_heard(fact) == ((old @replica).has_heard(fact) or states(envelope, fact))
+  }
+
+  @replica.hear(envelope)
 }
 
 // Sends again whatever hasn't been answered, and gives up on what has taken too long.
@@ -327,6 +342,8 @@ fn Node.receive_reply(edit self, now: Int, from: NodeId, id: SessionId, take rep
   proved require every fact: Fact {
     if reply_states(from, id, reply, fact) { @replica.has_heard(fact) }
   }
+
+  claim identical(@replica, old @replica)
 
   edit running = @running.get(id) else return
   progress = running.session.receive(from, reply)

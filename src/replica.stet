@@ -121,6 +121,11 @@ pub type Replica {
       if (old self).attests(fact) { @attests(fact) }
     }
   }
+  claim every method {
+    every marker: Version {
+      if (old self).has_repaired(marker) { @has_repaired(marker) }
+    }
+  }
 
 pub fn Replica.new(id: NodeId) -> Replica { Replica { id } }
 

@@ -69,6 +69,7 @@ pub fn Session.new(range: KeyRange, take owners: List<NodeId>) -> Session {
   claim result.owners == old owners and result.confirmed.is_empty()
   claim result.offers.is_empty()
     and every _, request in result.unanswered { request == :prepare(range) }
+  claim result.has_every_offer() == result.owners.is_empty()
   claim every id: SessionId, fact: Fact { not result.recalls(id, fact) }
 
   Session { unanswered: Map.of(owners, owner => (owner, Request.prepare(range))), owners }
