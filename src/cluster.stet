@@ -72,6 +72,8 @@ pub fn Cluster.start_repair(edit self, id: NodeId, range: KeyRange) {
   require not @down.has(id)
 
   _ = @nodes[id].start_repair(@now, range)
+
+  // A new session has chosen nothing yet.
   proof step_is_sound(@ring, old @nodes, @nodes, id)
   @finish_step(id)
 }
@@ -80,6 +82,8 @@ pub fn Cluster.start_purge(edit self, id: NodeId) {
   require not @down.has(id)
 
   @nodes[id].start_purge(@now)
+
+  // Asking changes no disk.
   proof step_is_sound(@ring, old @nodes, @nodes, id)
   @finish_step(id)
 }
@@ -95,6 +99,8 @@ pub fn Cluster.merge_all(edit self, id: NodeId) {
 pub fn Cluster.crash(edit self, id: NodeId) {
   @down.add(id)
   @nodes[id].crash()
+
+  // Nothing that a node has said depends on its memory.
   proof step_is_sound(@ring, old @nodes, @nodes, id)
   @finish_step(id)
 }
@@ -115,6 +121,7 @@ fn Cluster.tick(edit self) {
   arrivals = @network.take_arrivals(@now)
   spec arrived = arrivals
   for envelope in take arrivals {
+    // Each arrival stays true while the ones before it are handled.
     invariant every fact: Fact {
       if any_states(arrived, fact) { is_true(@nodes, fact) }
     }

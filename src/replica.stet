@@ -150,7 +150,6 @@ pub fn Replica.read(self, key: Key) -> Text? {
 
   var found = @buffer.filter(entry => entry.key == key)
   if @store.newest(key) is some(saved) { found.push(saved) }
-  prove every entry in found { @has(entry) and entry.key == key }
   prove every entry: Entry {
     if @has(entry) and entry.key == key {
       any own in found { own.covers(entry) }
@@ -279,6 +278,19 @@ pub fn Replica.receive(edit self, session: SessionId, entries: [Entry]) -> Bool 
   pending = @store.pending(session)
   @clock = latest_time(@clock, entries)
   @store.add_pending(session, entries.filter(entry => not pending.covers(entry)))
+
+  // Its offer stays true, since all that's new here is what the session chose.
+  prove every other: SessionId, version: Version {
+    if @store.has_had(other, version) {
+      (old @store).has_had(other, version) or @has_heard(:chosen(other, version))
+    }
+  }
+
+  // So does any confirmation that it has sent.
+  prove every other: SessionId {
+    if (old self).has_stored(other) { @has_stored(other) }
+  }
+
   true
 }
 

@@ -82,8 +82,6 @@ proof fn every_owner_had_it(
   } by {
     nothing_is_newer_than_the_plan(ring, nodes, id, owner, own)
   }
-
-  cases nodes[owner].replica.has_heard(:up_to_date(owner, id, version.key))
 }
 
 // So all the owners of a committed session have the same entries to promote.
@@ -104,7 +102,6 @@ pub proof fn owners_agree(
   every_owner_had_it(ring, nodes, id, chosen, holder)
   prove chosen == entry.version()
   every_owner_had_it(ring, nodes, id, chosen, owner)
-  prove nodes[holder].replica.store.has_held(:pending(id), entry)
   was_written(ring, nodes, holder, :pending(id), entry)
   prove every own: Entry {
     if nodes[owner].replica.store.has_held(:pending(id), own) and own.version() == chosen {
@@ -114,7 +111,6 @@ pub proof fn owners_agree(
     was_written(ring, nodes, owner, :pending(id), own)
   }
 
-  prove nodes[owner].replica.store.has_held(:pending(id), entry)
   prove every own: Entry {
     if nodes[owner].replica.store.has_held(:pending(id), own) and own.key == entry.key {
       entry.covers(own)
@@ -300,7 +296,6 @@ proof fn plan_stays_fresh(
       chosen_is_in_range(ring, after, id, version)
       prove is_true(after, :invited(node, id, range))
       prove before[id.coordinator].has_invited(node, id)
-      prove before[id.coordinator].replica.has_heard(:joined(node, id))
       prove is_true(before, :joined(node, id))
       prove is_later(before[node], after[node])
       prove before[node].replica.joined.get(id) == range

@@ -189,9 +189,6 @@ fn delivery(offer: Versions, newest: Versions, fetched: Map<Key, Entry>) -> List
 
   keys = lacking(offer, newest)
   entries = keys.map(key => fetched[key])
-  prove every i in 0..keys.size {
-    entries[i].key == keys[i] and newest.get(keys[i]) == entries[i].stamp
-  }
 
   entries
 }
