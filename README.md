@@ -63,24 +63,47 @@ and go in an ordinary merge. A node purges the marker once every owner says that
 src/node.stet has the rules that a node follows, and src/cluster.stet is the simulator.
 
 ## What's proved, and what isn't
-These are **proved**, each about one step of one node, for the calls that return:
+The rules' numbers are those in NOTES.md.
+
+These are **proved of the whole cluster** (src/rules.stet), for any number of nodes, after any
+commands and crashes, and whichever messages are lost, repeated or late:
+- If a node has labeled an entry repaired, every owner has had that very entry on disk (rule 1).
+- An accepted write is on its writer's disk. Whatever has been on a disk is still there, unless a
+  later write has replaced it or a deletion that every owner has repaired covers it (rule 3).
+- When a marker is purged, every owner has repaired it, and none has an older value on disk or in
+  its buffer (rule 4). None ever gets one again, or answers a read with one (rule 5).
+- Two stored entries with the same stamp are the same write, so comparing stamps is enough.
+
+They rest on one more: whatever a message says is still true when it arrives. src/fact.stet has what
+each message says, and src/safety.stet has the argument.
+
+These are **proved of one node**:
 - Segments are sorted. A merge is refused if its segments' labels differ, gives no entry a new
-  label, and keeps each key's newest entry under each label.
-- Splitting a range out for a session moves its unrepaired entries and nothing else. A node never
-  has a key in two sessions.
-- An owner confirms a delivery only when all of it is on disk. A session decides to commit only when
-  every owner has confirmed, and no message but a commit labels anything repaired.
-- An owner that's told that a session failed keeps every entry. No other message loses an entry
-  either, unless a newer one replaces it or the message answers a purge poll. A write is on disk
-  when it returns, and a crash leaves the segments as they were.
-- An owner allows a purge only if it has neither an older value on disk nor the marker still waiting
-  for repair. A poll approves only what every owner allowed. A purge removes only repaired markers,
-  and none that hides a value on that node.
+  label, and keeps each key's newest entry under each label (rule 2).
+- An owner that joins a session sets aside the newest of the range's unrepaired entries and nothing
+  else, and it offers just what's pending. A delivery has exactly the newest offered versions that
+  its owner didn't offer, once each (rule 6). A node never has a key in two sessions.
+- An owner confirms a delivery only when all of it is on disk. A commit is saved only when every
+  owner has confirmed, and nothing but a commit labels data repaired. An owner that's told that a
+  session failed keeps every entry.
+- A saved outcome never changes, and a restart fails the sessions that have none. A crash keeps the
+  segments, the outcomes, the joined and closed sessions, the clock and the fence.
+- A node purges only repaired markers that its poll asked about and that every owner allowed. An
+  owner allows one exactly when it has neither an older value on disk nor the marker still waiting
+  for repair.
 
-That those steps add up to the rules across nodes isn't proved. It's **checked at run time**: after
-every step of every run, src/audit.stet looks at all the disks for a breach of rules 1 to 5 in
-NOTES.md.
+**Where the proofs stop.** They take a node's step to be atomic, with its changes on disk before its
+messages leave. No disk is damaged and no message is forged. They cover the steps that return, and
+don't say that none panics or that a session or a poll ever finishes. They end at the cluster, so
+they don't cover reading a script, carrying out its commands or printing.
 
-These are **only tested**: that a delivery has just what its owner lacks, that the cluster converges
-on the winning writes once its faults heal, the ring, the reports, and reading scripts. The tests
-crash each node at each tick of a session, and run random faults against a plain map of the writes.
+These are **checked at run time**:
+- After every step of every run, src/audit.stet looks for a breach of rules 1 to 5, on the disks and
+  in the buffers. It shares nothing with the proofs across nodes.
+- A coordinator panics if an entry that it fetched isn't the version that it chose. The proofs about
+  deliveries, and those of the whole cluster, rely on that check.
+
+These are **only tested**: that no node panics, that the cluster converges on the winning writes
+once its faults heal, that the audit notices a breach and the command then exits with 1, that the
+ring's pieces cover a range, the reports, and reading scripts. The tests crash each node at each
+tick of a session, replay old messages, and run random faults against a plain map of the writes.
