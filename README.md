@@ -80,9 +80,9 @@ each message says, and src/safety.stet has the argument.
 These are **proved of one node**:
 - Segments are sorted. A merge is refused if its segments' labels differ, gives no entry a new
   label, and keeps each key's newest entry under each label (rule 2).
-- An owner that joins a session sets aside the newest of the range's unrepaired entries and nothing
-  else, and it offers just what's pending. A delivery has exactly the newest offered versions that
-  its owner didn't offer, once each (rule 6). A node never has a key in two sessions.
+- An owner that joins a session sets aside the range's unrepaired data and nothing else, and it
+  offers just what's pending. A delivery has exactly the newest offered versions that its owner
+  didn't offer, once each (rule 6). A node never has a key in two sessions.
 - An owner confirms a delivery only when all of it is on disk. A commit is saved only when every
   owner has confirmed, and nothing but a commit labels data repaired. An owner that's told that a
   session failed keeps every entry.
@@ -99,7 +99,7 @@ they don't cover reading a script, carrying out its commands or printing.
 
 These are **checked at run time**:
 - After every step of every run, src/audit.stet looks for a breach of rules 1 to 5, on the disks and
-  in the buffers. It shares nothing with the proofs across nodes.
+  in the buffers.
 - A coordinator panics if an entry that it fetched isn't the version that it chose. The proofs about
   deliveries, and those of the whole cluster, rely on that check.
 
