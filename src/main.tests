@@ -33,6 +33,21 @@ test "a deletion that a node missed reaches it, and stays deleted after the purg
   )
 }
 
+test "a purge isn't stopped by the objections to an earlier one" with scenarios {
+  expect_output(
+    [
+      "put 1 tea", "repair", "wait 10", "delete 1", "repair", "wait 10", "purge", "wait 1", "merge",
+      "markers", "purge", "wait 10", "markers",
+    ],
+    [
+      "Deletion markers: 1 of 1 can be purged",
+      "  key  deleted  held by   can be purged",
+      "  1    12       n0 n1 n2  yes",
+      "Deletion markers: 0 of 0 can be purged",
+    ],
+  )
+}
+
 test "each way for a session to end is reported" with scenarios {
   expect_output(
     [
