@@ -1,6 +1,7 @@
 // Whole clusters under faults. The audit checks every step of these runs. At the end of each, the
 // cluster is healed, repaired and purged, and has to agree with a plain map of the writes.
 import random
+import ./entry { Version }
 import ./network { Faults, in_flight }
 import ./node { time_limit }
 
@@ -17,14 +18,17 @@ fn Trial.write(edit self, id: NodeId, key: Key, value: Text?) {
   @winners[key] = Entry { key, stamp: entry.stamp, value }
 }
 
-fn Trial.expect_recovery(edit self) {
-  ring = @cluster.ring
+fn Trial.heal(edit self) {
   @cluster.set_faults(Faults {})
-  for id in 0..ring.nodes {
+  for id in 0..@cluster.ring.nodes {
     @cluster.rejoin(id)
     @cluster.restart(id)
   }
+}
 
+fn Trial.expect_recovery(edit self) {
+  ring = @cluster.ring
+  @heal()
   @cluster.wait(time_limit)
 
   for arc in ring.split(ring.all_keys()) { @cluster.start_repair(ring.owners(arc.from)[0], arc) }
@@ -106,6 +110,39 @@ test "any old message may come again, and no node panics or gets stuck" (seed: I
   }
 
   trial.expect_recovery()
+}
+
+// The node's repaired markers to which no owner objects.
+fn purgeable(cluster: Cluster, id: NodeId) -> List<Version> {
+  cluster.nodes[id].replica.store.repaired_markers(cluster.ring.all_keys())
+    .filter(marker => cluster.nodes.all(node => node.replica.store.objection(marker) is none))
+}
+
+test "a purge takes every marker that can go, whatever old messages arrive" (seed: Int) {
+  set_time_limit(120s)
+  var rng = random.new(seed), overheard = List<Envelope>()
+  var trial = Trial {
+    cluster: Cluster(Ring { nodes: 3, owners_per_key: rng.between(1, 3), keys: 6 }, seed),
+  }
+
+  for _ in 0..8 {
+    for _ in 0..15 { trial.act(edit rng) }
+    trial.heal()
+    id: NodeId = rng.below(3)
+    due = purgeable(trial.cluster, id)
+    trial.cluster.start_purge(id)
+    for envelope in overheard {
+      if rng.chance(0.5) { trial.cluster.network.send(trial.cluster.now, envelope) }
+    }
+
+    for _ in 0..10 {
+      trial.cluster.wait(1)
+      overheard.append(in_flight(trial.cluster.network))
+    }
+
+    left = trial.cluster.nodes[id].replica.store.repaired_markers(trial.cluster.ring.all_keys())
+    expect due.filter(marker => left.has(marker)) == []
+  }
 }
 
 test "any node may crash at any tick of a session, while writes go on" {
