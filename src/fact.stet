@@ -44,11 +44,11 @@ pub spec fn states(envelope: Envelope, fact: Fact) -> Bool {
     :ask_outcome(_) => false
     :commit(id) => fact == :committed(id)
     :abort(id) => fact == :failed(id)
-    :ask_purge(_, markers) => fact is :asked(node, owner, marker)
+    :ask_purge(_, _, markers) => fact is :asked(node, owner, marker)
       and node == envelope.from
       and owner == envelope.to
       and markers.has(marker)
-    :allow_purge(_, markers) =>
+    :allow_purge(_, _, markers) =>
       fact is :cleared(owner, marker) and owner == envelope.from and markers.has(marker)
   }
 }

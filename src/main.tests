@@ -48,6 +48,13 @@ test "a purge isn't stopped by the objections to an earlier one" with scenarios 
   )
 }
 
+test "purges that follow each other faster than a round trip still purge" with scenarios {
+  expect_output(
+    ["delete 1", "repair", "wait 10", "purge", "wait 1", "purge", "wait 1", "markers"],
+    ["Deletion markers: 0 of 0 can be purged"],
+  )
+}
+
 test "each way for a session to end is reported" with scenarios {
   expect_output(
     [

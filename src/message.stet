@@ -11,7 +11,7 @@ pub type Message =
   | ask_outcome(SessionId)
   | commit(SessionId)
   | abort(SessionId)
-  | ask_purge(arc: KeyRange, markers: List<Version>)
-  | allow_purge(arc: KeyRange, markers: List<Version>)
+  | ask_purge(arc: KeyRange, poll_started: Int, markers: List<Version>)
+  | allow_purge(arc: KeyRange, poll_started: Int, markers: List<Version>)
 
 pub data Envelope { from: NodeId, to: NodeId, message: Message }

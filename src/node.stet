@@ -25,7 +25,7 @@ const merge_time = 3
 pub data Record { range: KeyRange, started: Int, outcome: Outcome? = none }
 
 type Running { session: Session, resend_at: Int }
-type Polling { poll: Poll, started: Int, resend_at: Int }
+type Polling { poll: Poll, resend_at: Int }
 type Merge { inputs: List<SegmentId>, done_at: Int }
 
 pub type Node {
@@ -159,12 +159,7 @@ pub fn Node.start_purge(edit self, now: Int) {
   for arc in @ring.split(@ring.all_keys()) {
     markers = @replica.store.repaired_markers(arc)
     if markers.is_empty() { continue }
-    @polls[arc] = Polling {
-      poll: Poll(@ring.owners(arc.from), markers),
-      started: now,
-      resend_at: now,
-    }
-
+    @polls[arc] = Polling { poll: Poll(now, @ring.owners(arc.from), markers), resend_at: now }
     @send_poll(now, arc)
   }
 }
@@ -175,9 +170,9 @@ pub fn Node.receive(edit self, now: Int, from: NodeId, take message: Message) {
   // Only a commit labels anything repaired, and only the answer to a poll takes anything away.
   claim old message is :commit(_)
     or repairs_nothing(old @replica.store.segments, @replica.store.segments)
-  claim old message is :allow_purge(_, _)
+  claim old message is :allow_purge(_, _, _)
     or loses_nothing(old @replica.store.segments, @replica.store.segments)
-  claim if old message is :allow_purge(arc, markers) {
+  claim if old message is :allow_purge(arc, _, markers) {
     takes_only_approved(old self, self, from, arc, markers)
   }
 
@@ -198,8 +193,9 @@ pub fn Node.receive(edit self, now: Int, from: NodeId, take message: Message) {
     :ask_outcome(id) => @tell_outcome(id, from)
     :commit(id) => @replica.commit(id)
     :abort(id) => @replica.abort(id)
-    :ask_purge(arc, markers) => @send(from, :allow_purge(arc, allowed(@replica, markers)))
-    :allow_purge(arc, markers) => @receive_allowed(from, arc, markers)
+    :ask_purge(arc, poll_started, markers) =>
+      @send(from, :allow_purge(arc, poll_started, allowed(@replica, markers)))
+    :allow_purge(arc, poll_started, markers) => @receive_allowed(from, arc, poll_started, markers)
   }
 
   // So whatever was in the outbox already is still known.
@@ -228,7 +224,7 @@ pub fn Node.tick(edit self, now: Int) {
     }
   }
 
-  @polls.retain((_, polling) => now - polling.started < time_limit)
+  @polls.retain((_, polling) => now - polling.poll.started < time_limit)
   for arc in @polls.keys() {
     if now >= @polls[arc].resend_at { @send_poll(now, arc) }
   }
@@ -417,16 +413,20 @@ fn allowed(replica: Replica, markers: [Version]) -> List<Version> {
   markers.filter(marker => replica.store.objection(marker) is none)
 }
 
-fn Node.receive_allowed(edit self, from: NodeId, arc: KeyRange, markers: [Version]) {
+fn Node.receive_allowed(
+  edit self,
+  from: NodeId,
+  arc: KeyRange,
+  poll_started: Int,
+  markers: [Version],
+) {
   proved require every marker in markers { @replica.has_heard(:cleared(from, marker)) }
   claim takes_only_approved(old self, self, from, arc, markers)
   claim repairs_nothing(old @replica.store.segments, @replica.store.segments)
 
   edit polling = @polls.get(arc) else return
   spec poll = polling.poll
-  polling.poll.receive(from, markers)
-  if not polling.poll.silent_owners().is_empty() { return }
-
+  polling.poll.receive(from, poll_started, markers)
   approved = polling.poll.approved()
   prove every marker in approved { poll.is_approved_with(from, markers, marker) }
   prove every marker in approved {
@@ -435,15 +435,14 @@ fn Node.receive_allowed(edit self, from: NodeId, arc: KeyRange, markers: [Versio
     }
   }
 
-  @replica.purge(approved)
-  _ = @polls.swap_remove(arc)
+  if polling.poll.silent_owners().is_empty() { _ = @polls.swap_remove(arc) }
+  if not approved.is_empty() { @replica.purge(approved) }
 }
 
 fn Node.send_poll(edit self, now: Int, arc: KeyRange) {
   @polls[arc].resend_at = now + retry_interval
-  for owner in @polls[arc].poll.silent_owners() {
-    @send(owner, :ask_purge(arc, @polls[arc].poll.markers))
-  }
+  poll = @polls[arc].poll
+  for owner in poll.silent_owners() { @send(owner, :ask_purge(arc, poll.started, poll.markers)) }
 }
 
 fn Node.send(edit self, to: NodeId, take message: Message) {

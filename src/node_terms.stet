@@ -41,7 +41,7 @@ spec fn Node.is_confirmed(self, id: SessionId) -> Bool {
 pub spec fn Node.may_receive(self, message: Message) -> Bool {
   match message {
     :request(id, :deliver(entries)) => every entry in entries { @replica.may_receive(id, entry) }
-    :ask_purge(_, markers) => every marker in markers {
+    :ask_purge(_, _, markers) => every marker in markers {
       @replica.has_repaired(marker) or awaits_repair(@replica.store.segments, marker)
     }
     else => true

@@ -323,7 +323,7 @@ pub proof fn may_be_received(ring: Ring, nodes: [Node], envelope: Envelope) {
     }
   }
 
-  if envelope.message is :ask_purge(_, markers) {
+  if envelope.message is :ask_purge(_, _, markers) {
     replica = nodes[envelope.to].replica
     prove every marker in markers {
       replica.has_repaired(marker) or awaits_repair(replica.store.segments, marker)
