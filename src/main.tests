@@ -55,6 +55,21 @@ test "purges that follow each other faster than a round trip still purge" with s
   )
 }
 
+test "a copy that arrives after its write was repaired isn't repaired again" with scenarios {
+  expect_output(
+    [
+      "network delay=100", "put 1 tea", "network", "repair 1", "wait 110", "repair 1", "wait 10",
+      "sessions",
+    ],
+    [
+      "Sessions: 2 committed, 0 failed, 0 undecided",
+      "  session  keys  started  outcome",
+      "  n0#1     1..2  1        committed: compared 1 key, delivered 2",
+      "  n0#2     1..2  111      committed: compared 0 keys, delivered 0",
+    ],
+  )
+}
+
 test "each way for a session to end is reported" with scenarios {
   expect_output(
     [
