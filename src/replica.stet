@@ -96,7 +96,7 @@ pub type Replica {
       }
     }
   }
-  // Once a marker is repaired, whatever is left under it is repaired too, and so is never sent.
+  // Once an entry is repaired, whatever it covers is repaired too or gone, and so is never sent.
   claim every label: Label, entry: Entry {
     if holds(@store.segments, label, entry) and label != :repaired {
       not @store.is_obsolete(entry.version())

@@ -3,7 +3,7 @@
 import ./cluster { Cluster }
 import ./entry { Entry, NodeId, Version }
 import ./safety { is_true, owners_agree }
-import ./segment { Label, SessionId, survives }
+import ./segment { Label, SessionId, holds, survives }
 
 // The entry is on this node's disk, or once was.
 spec fn has_stored(cluster: Cluster, node: NodeId, entry: Entry) -> Bool {
@@ -98,5 +98,20 @@ pub proof fn a_deleted_value_is_never_read(
     if cluster.nodes[owner].replica.has(entry) {
       is_true(cluster.nodes, :written(entry)) and not deletion.version().hides(entry)
     }
+  }
+}
+
+// Rule 6, as an operator sees it. Once a node has repaired a write, neither that nor an older write
+// to its key is ever in the node's backlog again, or chosen by a session that the node is in.
+pub proof fn nothing_is_repaired_twice(cluster: Cluster, node: NodeId, done: Entry, entry: Entry) {
+  require node < cluster.nodes.size, cluster.nodes[node].replica.store.has_held(:repaired, done)
+  require done.covers(entry)
+  claim not cluster.nodes[node].replica.buffer.has(entry)
+  claim every label: Label {
+    if holds(cluster.nodes[node].replica.store.segments, label, entry) { label == :repaired }
+  }
+
+  claim every id, _ in cluster.nodes[node].replica.joined {
+    not is_true(cluster.nodes, :chosen(id, entry.version()))
   }
 }

@@ -2,7 +2,7 @@
 //
 // Every step keeps `is_sound`, which has two parts. The first is that all that a node has heard is
 // true. From that alone, the owners of a committed session promote the same entries. The second is
-// that no session brings an owner a value that it has already repaired a marker over.
+// that no session brings an owner a write that it has already repaired, or an older one.
 import ./differences { is_newer }
 import ./entry { Entry, NodeId, Version }
 import ./fact { Fact, states }
@@ -156,7 +156,7 @@ proof fn is_repaired_or_pending(
 }
 
 // Each version in the plan is still pending on the owner that offered it. That owner has left any
-// earlier session for the key, so it has repaired the same markers and dropped what's under them.
+// earlier session for the key, so it has repaired the same entries and dropped what's under them.
 proof fn new_plan_is_fresh(
   ring: Ring,
   nodes: [Node],
@@ -190,24 +190,22 @@ proof fn new_plan_is_fresh(
 
     prove not store.is_obsolete(version)
     prove nodes[source].replica.joined.get(id) is some(range) and range.has(version.key)
-    prove every other: SessionId, marker: Entry {
-      if holds(store.segments, :pending(other), marker) and marker.key == version.key {
-        other == id
-      }
+    prove every other: SessionId, own: Entry {
+      if holds(store.segments, :pending(other), own) and own.key == version.key { other == id }
     }
 
-    prove every marker: Entry {
-      if nodes[node].replica.store.has_held(:repaired, marker) and marker.key == version.key {
-        store.has_held(:repaired, marker)
+    prove every own: Entry {
+      if nodes[node].replica.store.has_held(:repaired, own) and own.key == version.key {
+        store.has_held(:repaired, own)
       }
     } by {
-      is_repaired_or_pending(ring, nodes, marker, node, source)
+      is_repaired_or_pending(ring, nodes, own, node, source)
     }
   }
 }
 
 // What every step keeps. All that's been heard is true, and no session is about to bring an owner
-// something that it has already repaired a marker over.
+// a write that it has already repaired, or an older one.
 pub spec fn is_sound(ring: Ring, nodes: [Node]) -> Bool {
   opaque
 

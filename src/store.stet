@@ -53,14 +53,11 @@ pub spec fn Store.was_newest(self, session: SessionId, entry: Entry) -> Bool {
   }
 }
 
-// A later deletion marker for the key has been repaired here, whether or not it's been purged
-// since.
+// This write, or a later one to its key, has been repaired here. That may be a deletion marker that
+// has since been purged.
 pub spec fn Store.is_obsolete(self, version: Version) -> Bool {
-  any marker: Entry {
-    @has_held(:repaired, marker)
-      and marker.is_marker()
-      and marker.key == version.key
-      and version.stamp.is_before(marker.stamp)
+  any own: Entry {
+    @has_held(:repaired, own) and own.key == version.key and not own.stamp.is_before(version.stamp)
   }
 }
 
