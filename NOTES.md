@@ -15,7 +15,8 @@
 4. A deletion marker is purged only when every owner has repaired it, and no owner still holds an
    older value that it covers.
 5. A deleted value never comes back after its marker is purged, however late a message arrives.
-6. A session compares only unrepaired data, and sends each owner only what it lacks.
+6. A session compares only unrepaired data, and sends each owner only what it lacked when it joined.
+   A write that an owner has repaired never returns to its backlog.
 
 ## Other rules
 - The keys are cut into one arc for each node. An arc's owners are that node and the next few.
@@ -25,6 +26,7 @@
 - A stamp's time is the writer's clock, moved past any stamp that it has seen and not lost or
   refused. Between equal times, the node with the higher number wins.
 - An owner refuses any copy that's no newer than the latest marker it has repaired, whatever its key.
+  It also refuses one if it has repaired that write, or a later one to the same key.
 - Unanswered requests are sent again every 10 ticks, and a session or a purge poll gives up after
   200. A session takes up to six hops, so a delay of over 33 ticks can time it out.
 - A session fails if an owner has part of its range in another session, or if its coordinator

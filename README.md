@@ -72,6 +72,8 @@ commands and crashes, and whichever messages are lost, repeated or late:
   later write has replaced it or a deletion that every owner has repaired covers it (rule 3).
 - When a marker is purged, every owner has repaired it, and none has an older value on disk or in
   its buffer (rule 4). None ever gets one again, or answers a read with one (rule 5).
+- Once a node has repaired a write, neither that nor an older write to its key is ever in the node's
+  backlog again, or among the versions that a session it's in settles on (rule 6).
 - Two stored entries with the same stamp are the same write, so comparing stamps is enough.
 
 They rest on one more: whatever a message says is still true when it arrives. src/fact.stet has what

@@ -103,12 +103,18 @@ pub type Replica {
     }
   }
   claim every entry in @buffer { not @store.is_obsolete(entry.version()) }
-  // The clock keeps new writes from going under it, and the fence keeps copies out.
+  // The clock keeps new writes from going under it. Copies are checked against the repaired
+  // segments, and the fence stands in for whatever has been purged from those.
   claim every label: Label, entry: Entry {
     if @store.has_held(label, entry) { entry.stamp.time <= @clock }
   }
   claim every entry: Entry {
     if @store.has_held(:repaired, entry) and entry.is_marker() { entry.stamp.time <= @fence }
+  }
+  claim every entry: Entry {
+    if @store.has_held(:repaired, entry) {
+      keeps(@store.segments, :repaired, entry) or entry.stamp.time <= @fence
+    }
   }
   claim every method { moves_forward(old self, self) }
   // Just one method adds to each of the lists that proofs keep.
@@ -180,11 +186,16 @@ pub fn Replica.write(edit self, now: Int, key: Key, take value: Text?) -> Entry 
 
 pub fn Replica.accept_copy(edit self, take entry: Entry) {
   proved require @has_heard(:written(entry))
-  claim if (old entry).stamp.time <= old @fence { identical(self, old self) }
+  claim if (old entry).stamp.time <= old @fence or (old @store).is_obsolete((old entry).version()) {
+    identical(self, old self)
+  } else {
+    @buffer.has(old entry) or keeps(@store.segments, :unrepaired, old entry)
+  }
+
   claim loses_nothing(old @store.segments, @store.segments)
   claim repairs_nothing(old @store.segments, @store.segments)
 
-  if entry.stamp.time <= @fence { return }
+  if entry.stamp.time <= @fence or @store.repaired_covers(entry) { return }
   @buffer.push(entry)
   if @buffer.size >= buffer_capacity { @flush() }
 }

@@ -82,6 +82,13 @@ pub fn Store.newest(self, key: Key) -> Entry? {
   Run.of(@segments.filter_map(segment => segment.run.get(key))).get(key)
 }
 
+// Whether a repaired segment has this write, or a later one to its key.
+pub fn Store.repaired_covers(self, entry: Entry) -> Bool {
+  claim result == keeps(@segments, :repaired, entry)
+
+  @segments.any(segment => segment.label == :repaired and segment.run.covers(entry))
+}
+
 // Saves new data, which no session has seen.
 pub fn Store.add_unrepaired(edit self, entries: [Entry]) {
   claim adds(old @segments, @segments, :unrepaired, entries)
