@@ -34,15 +34,25 @@ expect_count 1 'Deletion markers: 100 of 100 can be purged'
 expect_count 1 '300 markers purged'
 expect_count 1 'Backlog: 0 keys to repair'
 
-# Thousands of open sessions leave thousands of segments that can't be merged. This takes about
-# three seconds, or over a minute if each step searches them all for each entry.
-{
-  printf '%s\n' 'cluster nodes=1 keys=20000' 'put 0..20000 first'
-  seq -f 'repair %g' 0 2499
-  printf '%s\n' 'wait 10' status
-} > script
-timeout 40 "$PROGRAM" run script > out || { echo "2,500 sessions at once: exit code $?"; exit 1; }
+# Thousands of open sessions leave thousands of segments that can't be merged. Each kind of step
+# has to cope with that. A run takes a few seconds, or over a minute if the steps search every
+# segment for each entry.
+amid_many_sessions() {
+  {
+    printf '%s\n' 'cluster nodes=1 keys=20000' 'put 0..20000 first' 'delete 0..1000'
+    seq -f 'repair %g' 0 2499
+    printf '%s\n' 'wait 1' 'get 0..2500' merge segments "$@" status
+  } > script
+  timeout 40 "$PROGRAM" run script > out || { echo "many sessions, $*: exit code $?"; exit 1; }
+}
+
+amid_many_sessions 'put 2490..2500 second' purge 'wait 10'
 expect_count 1 'Sessions: 2500 committed'
+expect_count 1 '1000 markers purged'
+
+amid_many_sessions 'crash n0' 'restart n0' 'wait 10'
+expect_count 1 'Sessions: 0 committed, 2500 failed'
+expect_count 1 'Backlog: 20,000 keys to repair'
 
 # The audit ends a run with 1 if a rule is ever broken.
 for faults in '--drop 30 --duplicate 30' '--delay 60 --crashes 10' '--nodes 12 --owners 5'; do
