@@ -60,12 +60,14 @@ pub fn Audit.observe(edit self, node: NodeId, segments: [Segment]) fails Violati
   }
 
   still_repaired = added.filter(segment => segment.label == :repaired)
-  newest_first = segments.reversed()
+
+  // An entry that stays has nearly always moved to a new segment, and there may be thousands of
+  // others, so the new ones are searched first.
   for segment in removed {
     for entry in segment.run.entries {
       if segment.label == :repaired {
         if not has_exactly(still_repaired, entry) { @check_purge(node, entry) }
-      } else if not has_as_new(newest_first, entry) {
+      } else if not has_as_new(added, entry) and not has_as_new(segments, entry) {
         fail Violation { breach: :lost, node, key: entry.key }
       }
     }
