@@ -89,7 +89,10 @@ These are **proved of one node**:
   owner has confirmed, and nothing but a commit labels data repaired. An owner that's told that a
   session failed keeps every entry.
 - A saved outcome never changes, and a restart fails the sessions that have none. A crash keeps the
-  segments, the outcomes, the joined and closed sessions, the clock and the fence.
+  segments, the outcomes, the joined and closed sessions, the clock and the fence. It loses the
+  buffer, the running sessions and the polls.
+- A new write is the newest that its node has for the key, and its stamp isn't behind that node's
+  clock.
 - A node purges only repaired markers that its poll asked about and that every owner allowed. An
   owner allows one exactly when it has neither an older value on disk nor the marker still waiting
   for repair.

@@ -58,6 +58,8 @@ pub fn Cluster.write(edit self, id: NodeId, key: Key, take value: Text?) -> Entr
     result.key == key
       and result.value == old value
       and @nodes[id].replica.store.has_held(:unrepaired, result)
+      and is_true(@nodes, :written(result))
+      and result.stamp.time >= @now + @skews[id]
   }
 
   @tick()

@@ -131,6 +131,7 @@ pub fn Node.take_outbox(edit self) -> List<Envelope> {
 pub fn Node.write(edit self, wall_time: Int, key: Key, take value: Text?) -> Entry {
   claim result.key == key and result.value == old value
   claim holds(@replica.store.segments, :unrepaired, result)
+  claim @attests(:written(result)) and result.stamp.time >= wall_time
 
   owners = @ring.owners(key)
   if not owners.has(@id) { panic("a write goes to one of its key's owners") }
@@ -255,6 +256,7 @@ pub fn Node.merge_all(edit self) {
 // Loses everything that isn't on disk.
 pub fn Node.crash(edit self) {
   claim is_same_on_disk(old @replica, @replica) and identical(@history, old @history)
+  claim @replica.buffer.is_empty() and @running.is_empty() and @polls.is_empty()
 
   @replica.crash()
   self = Node { id: @id, ring: @ring, replica: @replica, history: @history, plans: @plans }

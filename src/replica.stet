@@ -41,6 +41,7 @@ pub type Replica {
       survives(@store.segments, entry) or any marker in @purged { marker.marker().covers(entry) }
     }
   }
+  claim every entry in @written { @store.has_held(:unrepaired, entry) }
   // No stamp is used twice.
   claim every entry in @written { entry.stamp.time <= @clock }
   claim every a in @written {
@@ -173,6 +174,9 @@ pub fn Replica.write(edit self, now: Int, key: Key, take value: Text?) -> Entry 
   claim result.key == key and result.value == old value
   claim holds(@store.segments, :unrepaired, result)
   claim result.stamp.time > old @clock and @attests(:written(result))
+
+  // It loses to nothing that's here already, or that was stamped before `now` anywhere else.
+  claim @is_newest(result) and result.stamp.time >= now
   claim loses_nothing(old @store.segments, @store.segments)
   claim repairs_nothing(old @store.segments, @store.segments)
 
@@ -307,6 +311,7 @@ pub fn Replica.receive(edit self, session: SessionId, entries: [Entry]) -> Bool 
 
 pub fn Replica.commit(edit self, session: SessionId) {
   proved require @has_heard(:committed(session))
+  claim @closed.has(session)
 
   // From here on, no copy that one of the session's markers covers is accepted.
   claim if (old @joined).has(session) {
@@ -333,6 +338,7 @@ fn Replica.promote(edit self, session: SessionId) {
     }
   }
 
+  claim @closed.has(session)
   claim loses_nothing(old @store.segments, @store.segments)
 
   @store.promote(session)
@@ -369,6 +375,7 @@ fn Replica.promote(edit self, session: SessionId) {
 
 pub fn Replica.abort(edit self, session: SessionId) {
   proved require @has_heard(:failed(session))
+  claim @closed.has(session)
   claim every label: Label, entry: Entry {
     if holds(old @store.segments, label, entry) {
       holds(@store.segments, label, entry) or holds(@store.segments, :unrepaired, entry)

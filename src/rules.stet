@@ -61,6 +61,12 @@ pub proof fn a_purged_marker_hides_nothing(cluster: Cluster, node: NodeId, marke
   }
 }
 
+// Once a write is accepted, `written` is true of it for good. So rule 3 covers it from then on.
+pub proof fn an_accepted_write_was_stored(cluster: Cluster, entry: Entry) {
+  require is_true(cluster.nodes, :written(entry))
+  claim has_stored(cluster, entry.stamp.writer, entry)
+}
+
 // Rule 3: whatever has been on a disk is still there, unless a later write has replaced it, or it
 // was deleted on every owner.
 pub proof fn no_write_is_lost(cluster: Cluster, node: NodeId, entry: Entry) {
