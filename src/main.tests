@@ -15,6 +15,26 @@ fn expect_output(commands: [Str], expected: [Str]) {
   })
 }
 
+fn expect_in_output(commands: [Str], expected: Str) {
+  with_tool(() => {
+    result = run_command("run", input: commands.join("\n"))
+    expect result.exit_code == 0 and result.stdout.contains(expected)
+  })
+}
+
+const example: [u8] = embed "../examples/missed-deletion.txt"
+
+test "the example prints what README.md shows" with scenarios {
+  expect_in_output(
+    [example.utf8_lossy()],
+    each(
+      "  n0#2     0..10  21       failed: no answer from n2\n",
+      "  n0#3     0..10  242      committed: compared 1 key, delivered 1\n",
+      "  3    21       n0 n1 n2  no: n1 holds an older value\n",
+    ),
+  )
+}
+
 test "a deletion that a node missed reaches it, and stays deleted after the purge" with scenarios {
   expect_output(
     [
@@ -68,6 +88,67 @@ test "a copy that arrives after its write was repaired isn't repaired again" wit
       "  n0#2     1..2  111      committed: compared 0 keys, delivered 0",
     ],
   )
+}
+
+test "a session sends a lost request again, until its time is up" with scenarios {
+  (ticks, outcome) = each((1, "committed: "), (189, "committed: "), (190, "no answer from n2"))
+  expect_in_output(
+    ["isolate n2", "repair 1", "wait {ticks}", "rejoin n2", "wait 15", "sessions"],
+    outcome,
+  )
+}
+
+test "a purge sends a lost question again, until its time is up" with scenarios {
+  (ticks, holders) = each((1, "n1 n2"), (189, "n1 n2"), (190, "n0 n1 n2"))
+  expect_in_output(
+    [
+      "delete 7",
+      "repair",
+      "wait 10",
+      "isolate n2",
+      "purge on n0",
+      "wait {ticks}",
+      "rejoin n2",
+      "wait 15",
+      "markers",
+    ],
+    "  7    1        {holders} ",
+  )
+}
+
+test "a crash loses a node's copies until it has 16" with scenarios {
+  (copies, kept) = each((15, "nothing"), (16, `"tea"`))
+  expect_output(
+    ["put 0..{copies} tea", "wait 1", "crash n1", "restart n1", "get 0"],
+    ["Key 0: n0 has \"tea\", n1 has {kept}, n2 has \"tea\""],
+  )
+}
+
+test "the later of two writes wins, unless its clock is behind" with scenarios {
+  (skew, winner) = each((0, `"later"`), (5, `"later"`), (-5, `"earlier"`))
+  expect_output(
+    [
+      "cluster nodes=2",
+      "wait 1000",
+      "isolate n1",
+      "skew n0 {skew}",
+      "put 1 earlier on n1",
+      "put 1 later on n0",
+      "rejoin n1",
+      "repair",
+      "wait 10",
+      "get 1",
+    ],
+    ["Key 1: n0 has {winner}, n1 has {winner}"],
+  )
+}
+
+test "a key that's pending on every owner is still in the backlog" with scenarios {
+  expect_in_output(["put 1 tea", "repair", "wait 1", "backlog"], "Backlog: 1 key to repair")
+}
+
+test "a marker can't be purged while an owner is down" with scenarios {
+  expect_in_output(["delete 1", "repair", "wait 10", "crash n1", "markers"], "no: n1 is down")
 }
 
 test "each way for a session to end is reported" with scenarios {
