@@ -5,8 +5,15 @@
   command that drives them. So disks are simulated too, and each run starts with an empty cluster.
 - **Which of two writes to a key wins?** The spec doesn't say. The one with the later stamp does.
 - **May a key range stay pending while its session's coordinator is down?** It does. An owner that
-  gave up by itself could contradict a commit that it hasn't heard of yet.
+  gave up by itself could contradict a commit that it hasn't heard of yet. Every other repair of
+  those keys fails until the coordinator restarts.
 - **Can owners change, or lose their disks?** Neither happens. A crash loses only what's in memory.
+- **Can a node crash partway through a step?** It can't. All of a step's changes reach the disk
+  together, such as a commit's labels, fence and closed session. A real engine would need that too.
+- **Should `isolate` also lose the messages that are already on their way?** It doesn't. It loses
+  those that are sent while the node is cut off, so an isolated node can still get a late one.
+- **What should the first line of `status` count?** "Markers purged" counts a marker once for each
+  owner that purged it. "Dropped" leaves out a message that arrives at a node that's down.
 
 ## Rules that must always hold
 1. Data is labeled repaired only when every owner has durably received it.
@@ -32,7 +39,7 @@
 - A session fails if an owner has part of its range in another session, or if its coordinator
   restarts before deciding. Nothing starts it again but another `repair`.
 - A node merges by itself when it has four segments with one label and a similar size. It purges
-  only when told to.
+  only when told to, and a new `purge` restarts a poll that's under way.
 - A command for a node that's down, or that doesn't own the keys, prints a refusal and the script
   goes on. `repair on NODE` with no keys covers just what that node owns.
 - A mistake anywhere in a script stops it before its first command.

@@ -27,12 +27,14 @@ The last of those prints this along the way:
       key  deleted  held by   can be purged
       3    21       n0 n1 n2  no: n1 holds an older value
 
-It exits with 1 if a run breaks a rule, 2 for a bad option or script, and 3 if output was lost.
+It exits with 1 if a run breaks a rule, 2 for a bad option or script, and 3 if output was lost. A
+closed pipe ends it with 141, and running out of memory with 102.
 
 ## Scripts
 A script has one command on each line, and a line that starts with `#` is a comment. Nodes are `n0`,
 `n1` and so on. KEYS is a number, or a range such as `0..10`, which leaves out 10. A value is one
 word. Time passes in ticks, and only in `wait` and in writes, which take one for each key.
+Every tick is simulated, so billions of them take minutes. `--heal` waits out the longest `--delay`.
 
 | Command | What it does |
 |-|-|
@@ -76,8 +78,9 @@ commands and crashes, and whichever messages are lost, repeated or late:
   backlog again, or among the versions that a session it's in settles on (rule 6).
 - Two stored entries with the same stamp are the same write, so comparing stamps is enough.
 
-They rest on one more: whatever a message says is still true when it arrives. src/fact.stet has what
-each message says, and src/safety.stet has the argument.
+They rest on one more: whatever a message promises is still true when it arrives. A refusal, such as
+an objection to a purge, promises nothing. src/fact.stet has what each message promises, and
+src/safety.stet has the argument.
 
 These are **proved of one node**:
 - Segments are sorted. A merge is refused if its segments' labels differ, gives no entry a new
@@ -109,6 +112,7 @@ These are **checked at run time**:
   deliveries, and those of the whole cluster, rely on that check.
 
 These are **only tested**: that no node panics, that the cluster converges on the winning writes
-once its faults heal, that the audit notices a breach and the command then exits with 1, that the
-ring's pieces cover a range, the reports, and reading scripts. The tests crash each node at each
-tick of a session, replay old messages, and run random faults against a plain map of the writes.
+once its faults heal, that a purge takes every marker that can go, retries and time limits, that the
+audit notices a breach and the command then exits with 1, that the ring's pieces cover a range, the
+reports, and reading scripts. The tests crash each node at each tick of a session, replay old
+messages, and run random faults against a plain map of the writes.
