@@ -110,6 +110,8 @@ pub fn Cluster.crash(edit self, id: NodeId) {
 pub fn Cluster.restart(edit self, id: NodeId) {
   if not @down.swap_remove(id) { return }
   @nodes[id].restart()
+
+  // A restart fails only sessions that had no outcome, so it takes nothing back.
   proof step_is_sound(@ring, old @nodes, @nodes, id)
   @finish_step(id)
 }
