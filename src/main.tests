@@ -249,12 +249,17 @@ fn cluster_after(commands: [Str]) -> Cluster {
   cluster
 }
 
+// A script is checked against the ring that it describes, so its cluster has to have that ring.
+fn run_tool_on(damaged: Cluster) -> u8 {
+  run_tool((ring, seed) => if ring == damaged.ring { damaged } else { Cluster(ring, seed) })
+}
+
 // The command has to end the run, so that the `status` after it prints nothing.
 fn expect_breach(damaged: Cluster, command: Str, breach: Str) {
-  scenarios.run(() => run_tool((_, _) => damaged), autostart: false, () => {
-    expect run_command("run", input: "{command}\nstatus") == CommandResult {
+  scenarios.run(() => run_tool_on(damaged), autostart: false, () => {
+    expect run_command("run", input: "cluster nodes=2\n{command}\nstatus") == CommandResult {
       exit_code: 1,
-      stderr: "repairsim: line 1: a rule was broken at {breach}\n",
+      stderr: "repairsim: line 2: a rule was broken at {breach}\n",
     }
   })
 }
