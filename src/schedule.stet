@@ -1,0 +1,100 @@
+// Which piece of an arc is due for repair, and when. The arc's first owner keeps this on disk.
+import ./entry { Key }
+import ./ring { KeyRange }
+import ./segment { SessionId }
+import ./session { Outcome }
+
+pub type Interval = u32 where it >= 1
+pub type PieceSize = u32 where it >= 1
+
+// With no size, a piece is a whole arc.
+pub data Schedule { interval: Interval, piece_size: PieceSize? = none }
+
+pub data Attempt { session: SessionId, started: Int }
+
+// A round that hasn't finished, and may not have begun.
+pub data Round {
+  schedule: Schedule,
+  // The keys before this piece are done.
+  piece: KeyRange,
+  due: Int,
+  running: Attempt? = none,
+  failures: Int = 0,
+  // When its first committed session started.
+  time: Int? = none,
+}
+
+pub type Rounds {
+  pub readonly arc: KeyRange,
+  pub readonly finished: Int = 0,
+  // The time of the last round that finished.
+  pub readonly repaired_as_of: Int? = none,
+  // This is none while the schedule is off.
+  pub readonly current: Round? = none,
+  schedule_set_at: Int = 0,
+}
+
+pub fn Rounds.new(arc: KeyRange) -> Rounds { Rounds { arc } }
+
+// Drops any unfinished round. With no schedule, there are no more.
+pub fn Rounds.set_schedule(edit self, now: Int, schedule: Schedule?) {
+  @schedule_set_at = now
+  @current = schedule.map(given => round_after(now, given, @arc))
+}
+
+pub fn Rounds.due_piece(self, now: Int) -> KeyRange? {
+  round = try @current
+  if round.running is none and now >= round.due { round.piece } else { none }
+}
+
+pub fn Rounds.start_piece(edit self, now: Int, session: SessionId) {
+  require @due_piece(now) is not none
+
+  if edit @current is some(round) { round.running = Attempt { session, started: now } }
+}
+
+// Only the running piece's session counts, and not a typed one or one from a dropped round.
+pub fn Rounds.end_session(edit self, now: Int, session: SessionId, outcome: Outcome) {
+  round = @current else return
+  attempt = round.running else return
+  if attempt.session != session { return }
+
+  if outcome is :failed(_) {
+    failures = round.failures + 1
+    @current = Round { ..round, due: now + retry_delay(failures), running: none, failures }
+    return
+  }
+
+  schedule = round.schedule
+  time = round.time else attempt.started
+  if round.piece.to < @arc.to {
+    @current = Round { schedule, piece: piece_from(round.piece.to, schedule, @arc), due: now, time }
+  } else {
+    @finished += 1
+    @repaired_as_of = time
+    @current = round_after(time, schedule, @arc)
+  }
+}
+
+pub fn Rounds.is_overdue(self, now: Int) -> Bool {
+  round = @current else return false
+  since = max(@schedule_set_at, @repaired_as_of else @schedule_set_at)
+  now - since > 2 * Int(round.schedule.interval)
+}
+
+fn round_after(time: Int, schedule: Schedule, arc: KeyRange) -> Round {
+  Round { schedule, piece: piece_from(arc.from, schedule, arc), due: time + schedule.interval }
+}
+
+fn piece_from(from: Key, schedule: Schedule, arc: KeyRange) -> KeyRange {
+  size = schedule.piece_size else return KeyRange { from, to: arc.to }
+  KeyRange { from, to: from + min(Int(size), arc.to - from) }
+}
+
+table retry_delay(failures_in_a_row: Int) -> Int {
+  1    => 10
+  2    => 20
+  3    => 40
+  4    => 80
+  else => 160
+}
