@@ -8,6 +8,7 @@ import ./network { Faults, Network }
 import ./node { Node }
 import ./ring { KeyRange, Ring }
 import ./safety { is_sound, is_true, may_be_received, step_is_sound }
+import ./schedule { Schedule }
 
 pub type Cluster {
   pub readonly ring: Ring,
@@ -80,6 +81,15 @@ pub fn Cluster.start_repair(edit self, id: NodeId, range: KeyRange) {
   @finish_step(id)
 }
 
+// This reaches every node, even one that's down.
+pub fn Cluster.set_schedule(edit self, schedule: Schedule?) {
+  for id in 0..@ring.nodes {
+    spec before = @nodes
+    @nodes[id].set_schedule(@now, schedule)
+    proof step_is_sound(@ring, before, @nodes, id)
+  }
+}
+
 pub fn Cluster.start_purge(edit self, id: NodeId) {
   require not @down.has(id)
 
@@ -109,7 +119,7 @@ pub fn Cluster.crash(edit self, id: NodeId) {
 
 pub fn Cluster.restart(edit self, id: NodeId) {
   if not @down.swap_remove(id) { return }
-  @nodes[id].restart()
+  @nodes[id].restart(@now)
 
   // A restart fails only sessions that had no outcome, so it takes nothing back.
   proof step_is_sound(@ring, old @nodes, @nodes, id)

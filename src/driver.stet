@@ -26,6 +26,7 @@ pub fn perform(edit cluster: Cluster, command: Command) -> Text {
     }
     :merge(on) => for id in choose_nodes(cluster, on, edit output) { cluster.merge_all(id) }
     :purge(on) => for id in choose_nodes(cluster, on, edit output) { cluster.start_purge(id) }
+    :schedule(schedule) => cluster.set_schedule(schedule)
     :crash(id) => cluster.crash(id)
     :restart(id) => cluster.restart(id)
     :isolate(id) => cluster.isolate(id)
@@ -38,6 +39,7 @@ pub fn perform(edit cluster: Cluster, command: Command) -> Text {
     :show(:backlog) => output = report.backlog(cluster)
     :show(:markers) => output = report.markers(cluster)
     :show(:segments) => output = report.segments(cluster)
+    :show(:schedule) => output = report.schedule(cluster)
   }
 
   output

@@ -238,6 +238,72 @@ test "a reader that goes away ends the tool with 141" with scenarios {
   })
 }
 
+test "a due piece waits for a typed repair, which counts toward no round" with scenarios {
+  expect_output(
+    [
+      "cluster nodes=2 owners=2 keys=4",
+      "put 0 tea",
+      "schedule every=20",
+      "wait 18",
+      "repair 0 on n1",
+      "wait 3",
+      "schedule",
+      "wait 10",
+      "schedule",
+      "sessions",
+    ],
+    [
+      "Schedule: every 20 ticks, 0 overdue",
+      "  keys  rounds  repaired as of  failures  state",
+      "  0..2  0       never           0         0..2 due at 21",
+      "  2..4  0       never           0         repairing 2..4",
+      "Schedule: every 20 ticks, 0 overdue",
+      "  keys  rounds  repaired as of  failures  state",
+      "  0..2  1       24              0         0..2 due at 44",
+      "  2..4  1       21              0         2..4 due at 41",
+      "Sessions: 3 committed, 0 failed, 0 undecided",
+      "  session  keys  started  outcome",
+      "  n1#1     0..1  19       committed: compared 1 key, delivered 0",
+      "  n1#2     2..4  21       committed: compared 0 keys, delivered 0",
+      "  n0#1     0..2  24       committed: compared 0 keys, delivered 0",
+    ],
+  )
+}
+
+test "a due piece waits for a session that its node runs, but has not joined" with scenarios {
+  // n0 is in n1's session when its own asks it to join, so it runs that one without being in it.
+  expect_in_output(
+    [
+      "cluster nodes=2 keys=4",
+      "schedule every=1 size=1",
+      "repair 1 on n1",
+      "repair 0..2",
+      "wait 1",
+      "schedule",
+    ],
+    "0..1 due at 1\n",
+  )
+}
+
+test "the status ends with the schedule only while there is one" with scenarios {
+  with_tool(() => {
+    plain = run_command("run", input: "status").stdout
+    report = run_command("run", input: "schedule every=5\nschedule").stdout
+    expect run_command("run", input: "schedule every=5\nstatus").stdout == plain + report
+    expect run_command("run", input: "schedule every=5\nschedule off\nstatus").stdout == plain
+  })
+}
+
+test "a mistake in a schedule stops the script before it prints" with scenarios {
+  with_tool(() => {
+    expect run_command("run", input: "schedule every=10\nget 1\nschedule every=10 size=0\n")
+      == CommandResult {
+        exit_code: 2,
+        stderr: "repairsim: line 3: size has to be from 1 to 4294967295\n",
+      }
+  })
+}
+
 // A cluster with two owners for every key, after these commands.
 fn cluster_after(commands: [Str]) -> Cluster {
   parsed = script.parse("cluster nodes=2\n{commands.join("\n")}") catch _ { panic("a bad script") }

@@ -10,6 +10,7 @@ import ./message { Envelope, Message }
 import ./purge { Poll }
 import ./replica { Replica, is_same_on_disk, moves_forward }
 import ./ring { KeyRange, Ring }
+import ./schedule { Rounds, Schedule }
 import ./segment {
   Label, SegmentId, SessionId, awaits_repair, has_older_value, holds, keeps, loses_nothing,
   repairs_nothing,
@@ -32,6 +33,8 @@ pub type Node {
   pub readonly id: NodeId,
   pub readonly ring: Ring,
   pub readonly replica: Replica,
+  // The scheduled repairs of the arc whose first owner this is. They're on disk.
+  pub readonly rounds: Rounds,
   // The sessions that this node has coordinated. This is on disk, and the fields below it aren't.
   pub readonly history: Map<SessionId, Record> = Map(),
   running: Map<SessionId, Running> = Map(),
@@ -116,7 +119,7 @@ pub fn Node.new(id: NodeId, ring: Ring) -> Node {
   claim result.id == id and result.ring == ring
   claim every fact: Fact { not result.replica.has_heard(fact) }
 
-  Node { id, ring, replica: Replica(id) }
+  Node { id, ring, replica: Replica(id), rounds: Rounds(ring.arc_led_by(id)) }
 }
 
 pub fn Node.take_outbox(edit self) -> List<Envelope> {
@@ -153,6 +156,24 @@ pub fn Node.start_repair(edit self, now: Int, range: KeyRange) -> SessionId {
   @running[id] = Running { session: Session(range, @ring.owners(range.from)), resend_at: now }
   @send_requests(now, id)
   id
+}
+
+pub fn Node.set_schedule(edit self, now: Int, schedule: Schedule?) {
+  @rounds.set_schedule(now, schedule)
+}
+
+fn Node.start_due_piece(edit self, now: Int) {
+  piece = @rounds.due_piece(now) else return
+  if @is_in_session(piece) { return }
+
+  id = @start_repair(now, piece)
+  @rounds.start_piece(now, id)
+}
+
+// Whether this node is running a session for any of these keys, or is still pending in one.
+fn Node.is_in_session(self, keys: KeyRange) -> Bool {
+  @running.any((id, _) => @history[id].range.overlaps(keys))
+    or @replica.joined.any((_, range) => range.overlaps(keys))
 }
 
 // Polls the owners of each arc in which this node has repaired markers.
@@ -215,11 +236,12 @@ fn Node.hear(edit self, envelope: ProofOnly<Envelope>) {
   @replica.hear(envelope)
 }
 
-// Sends again whatever hasn't been answered, and gives up on what has taken too long.
+// Sends again whatever hasn't been answered, gives up on what has taken too long, and starts what
+// the schedule has due. Call this after the tick's messages.
 pub fn Node.tick(edit self, now: Int) {
   for id in @running.keys() {
     if now - @history[id].started >= time_limit {
-      @decide(id, :failed(:timed_out(@running[id].session.unanswered.keys().sorted())))
+      @decide(now, id, :failed(:timed_out(@running[id].session.unanswered.keys().sorted())))
     } else if now >= @running[id].resend_at {
       @send_requests(now, id)
     }
@@ -234,6 +256,8 @@ pub fn Node.tick(edit self, now: Int) {
   if now % retry_interval == 0 {
     for id in @replica.joined.keys() { @send(id.coordinator, :ask_outcome(id)) }
   }
+
+  @start_due_piece(now)
 }
 
 // Call this for every tick. If a session takes one of a merge's inputs meanwhile, the session wins,
@@ -259,11 +283,18 @@ pub fn Node.crash(edit self) {
   claim @replica.buffer.is_empty() and @running.is_empty() and @polls.is_empty()
 
   @replica.crash()
-  self = Node { id: @id, ring: @ring, replica: @replica, history: @history, plans: @plans }
+  self = Node {
+    id: @id,
+    ring: @ring,
+    replica: @replica,
+    rounds: @rounds,
+    history: @history,
+    plans: @plans,
+  }
 }
 
 // No owner can have promoted a session that has no saved outcome, so it's safe to fail those.
-pub fn Node.restart(edit self) {
+pub fn Node.restart(edit self, now: Int) {
   claim every id, was in old @history {
     if was.outcome is none { @history.get(id)?.outcome == :failed(:coordinator_crashed) }
   }
@@ -278,7 +309,7 @@ pub fn Node.restart(edit self) {
       }
     }
 
-    if @history[id].outcome is none { @decide(id, :failed(:coordinator_crashed)) }
+    if @history[id].outcome is none { @decide(now, id, :failed(:coordinator_crashed)) }
   }
 }
 
@@ -358,7 +389,7 @@ fn Node.receive_reply(edit self, now: Int, from: NodeId, id: SessionId, take rep
   match progress {
     :waiting => {}
     :next_round => @send_requests(now, id)
-    :ended(outcome) => @decide(id, outcome)
+    :ended(outcome) => @decide(now, id, outcome)
   }
 }
 
@@ -370,7 +401,7 @@ fn Node.send_requests(edit self, now: Int, id: SessionId) {
 }
 
 // The owners are told once. One that doesn't hear asks until it does.
-fn Node.decide(edit self, id: SessionId, take outcome: Outcome) {
+fn Node.decide(edit self, now: Int, id: SessionId, take outcome: Outcome) {
   require @history.get(id) is some(record) and record.outcome is none
   proved require if outcome is :committed(_) { @is_confirmed(id) }
   claim @history.get(id)?.outcome == old outcome
@@ -379,6 +410,7 @@ fn Node.decide(edit self, id: SessionId, take outcome: Outcome) {
   }
 
   _ = @running.swap_remove(id)
+  @rounds.end_session(now, id, outcome)
   @history[id].outcome = outcome
   for owner in @ring.owners(@history[id].range.from) { @tell_outcome(id, owner) }
 }

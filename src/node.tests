@@ -66,7 +66,7 @@ test "a commit outlives a crash of every node, though none had heard of it" {
   _ = exchange(edit nodes, sent => sent.message is :commit(_))
   for edit node in nodes {
     node.crash()
-    node.restart()
+    node.restart(0)
     node.tick(retry_interval)
   }
 
@@ -79,7 +79,7 @@ test "a coordinator that restarts fails its undecided session" {
   id = nodes[0].start_repair(0, first_arc)
   _ = exchange(edit nodes, sent => sent.message is :reply(_, :offer(_)))
   nodes[0].crash()
-  nodes[0].restart()
+  nodes[0].restart(0)
   exchange_all(edit nodes)
   expect nodes[0].history[id].outcome == :failed(:coordinator_crashed)
   expect labels(nodes) == [[], [:unrepaired], []]

@@ -2,7 +2,7 @@
 import unicode
 import ./cluster { Cluster }
 import ./entry { Key, NodeId, Version }
-import ./node { Record }
+import ./node { Node, Record }
 import ./segment { Label, Segment, SessionId }
 
 pub fn sessions(cluster: Cluster) -> Text {
@@ -179,6 +179,33 @@ pub fn segments(cluster: Cluster) -> Text {
   section("Segments: {rows.size}", ["node", "segment", "label", "keys", "entries"], rows)
 }
 
+pub fn schedule(cluster: Cluster) -> Text { schedule_if_on(cluster) else "Schedule: off\n" }
+
+fn schedule_if_on(cluster: Cluster) -> Text? {
+  // Every node has the same schedule.
+  interval = Int((try cluster.nodes[0].rounds.current).schedule.interval)
+  overdue = cluster.nodes.count(node => node.rounds.is_overdue(cluster.now))
+  section(
+    "Schedule: every {interval.with_noun("tick", "ticks")}, {overdue} overdue",
+    ["keys", "rounds", "repaired as of", "failures", "state"],
+    cluster.nodes.map(node => rounds_row(cluster, node)),
+  )
+}
+
+fn rounds_row(cluster: Cluster, node: Node) -> List<Text> {
+  round = node.rounds.current else panic("a schedule is set on every node")
+  progress: Text = if cluster.down.has(node.id) {
+    "n{node.id} is down"
+  } else if round.running is not none {
+    "repairing {round.piece}"
+  } else {
+    "{round.piece} due at {round.due}"
+  }
+
+  as_of = node.rounds.repaired_as_of.map(tick => "{tick}") else "never"
+  ["{node.rounds.arc}", "{node.rounds.finished}", as_of, "{round.failures}", progress]
+}
+
 // What each of a key's owners has for it.
 pub fn read(cluster: Cluster, key: Key) -> Text {
   answers = cluster.ring.owners(key).map(owner => {
@@ -196,6 +223,7 @@ pub fn status(cluster: Cluster) -> Text {
     + sessions(cluster)
     + backlog(cluster)
     + markers(cluster)
+    + (schedule_if_on(cluster) else "")
 }
 
 fn names(nodes: [NodeId]) -> Text { nodes.map(node => "n{node}").join(" ") }

@@ -78,10 +78,12 @@ pub fn Ring.owners(self, key: Key) -> List<NodeId> {
   owners
 }
 
-pub fn Ring.arc_around(self, key: Key) -> KeyRange {
-  arc = @arc_of(key)
-  KeyRange { from: @arc_start(arc), to: @arc_start(arc + 1) }
+// The arc whose first owner is this node.
+pub fn Ring.arc_led_by(self, node: NodeId) -> KeyRange {
+  KeyRange { from: @arc_start(node), to: @arc_start(node + 1) }
 }
+
+pub fn Ring.arc_around(self, key: Key) -> KeyRange { @arc_led_by(@arc_of(key)) }
 
 pub fn Ring.is_in_one_arc(self, range: KeyRange) -> Bool {
   claim if result { @has_same_owners(range) }

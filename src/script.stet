@@ -2,8 +2,9 @@
 import ./entry { Key, NodeId }
 import ./network { Delay, Faults, Percent }
 import ./ring { KeyRange, Ring }
+import ./schedule { Interval, PieceSize, Schedule }
 
-pub type View = status | sessions | backlog | markers | segments
+pub type View = status | sessions | backlog | markers | segments | schedule
 
 pub type Command =
   | write(keys: KeyRange, value: Text?, on: NodeId?)  // With no value, it deletes.
@@ -11,6 +12,7 @@ pub type Command =
   | repair(keys: KeyRange?, on: NodeId?)
   | merge(on: NodeId?)
   | purge(on: NodeId?)
+  | schedule(Schedule?)  // With none, it ends the schedule.
   | crash(NodeId)
   | restart(NodeId)
   | isolate(NodeId)
@@ -91,6 +93,8 @@ fn parse_command(ring: Ring, all_words: [Str]) -> Command {
     ["network", ..] => :network(parse_faults(all_words[1..]))
     ["wait", ticks] => :wait(parse_number(ticks, 0, Int.max_value()))
     [word] if View.from_name(word) is some(view) => :show(view)
+    ["schedule", "off"] => :schedule(none)
+    ["schedule", ..] => :schedule(parse_schedule(all_words[1..]))
     else => fail Problem {
       text: "\"{all_words.join(" ")}\" isn't a command, or has the wrong arguments",
     }
@@ -126,6 +130,17 @@ fn parse_faults(words: [Str]) -> Faults {
   delay = Delay.of(given.get("delay") else 1)
     else fail Problem { text: "delay has to be from 1 to {u32.max_value()}" }
   Faults { drop, duplicate, delay }
+}
+
+fn parse_schedule(words: [Str]) -> Schedule {
+  given = parse_settings(words, ["every", "size"])
+  ticks = given.get("every") else fail Problem { text: "a schedule needs every=TICKS" }
+  interval = Interval.of(ticks)
+    else fail Problem { text: "every has to be from 1 to {u32.max_value()}" }
+  keys = given.get("size") else return Schedule { interval }
+  piece_size = PieceSize.of(keys)
+    else fail Problem { text: "size has to be from 1 to {u32.max_value()}" }
+  Schedule { interval, piece_size }
 }
 
 fn parse_settings(words: [Str], names: [Str]) -> Map<Text, Int> {

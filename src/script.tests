@@ -20,6 +20,9 @@ test command {
   "skew n0 -5"          => :skew(0, -5)
   "network delay=4"     => :network(Faults { drop: 0, duplicate: 0, delay: 4 })
   "markers"             => :show(:markers)
+  "schedule"            => :show(:schedule)
+  "schedule off"        => :schedule(none)
+  "schedule every=1"    => :schedule(Schedule { interval: 1, piece_size: none })
 }
 
 test problem {
@@ -35,4 +38,17 @@ test problem {
   "network drop=1 drop=2"    => "1: drop is given twice"
   "cluster nodes=2 owners=3" => "1: a cluster needs 1 <= owners <= nodes <= keys"
   "status\ncluster"          => "2: cluster has to be the first command"
+}
+
+test "a schedule's numbers are from 1 to 4294967295, and a size needs an interval" {
+  expect command("schedule size=4294967295 every=4294967295")
+    == :schedule(Schedule { interval: 4294967295, piece_size: 4294967295 })
+
+  bad = each(-1, 0, 4294967296)
+  expect problem("schedule every={bad}") == "1: every has to be from 1 to 4294967295"
+  expect problem("schedule every=1 size={bad}") == "1: size has to be from 1 to 4294967295"
+  expect problem("schedule size=1") == "1: a schedule needs every=TICKS"
+  for rest in ["on", "5", "every", "every=x", "off every=1", "every=1 every=1", "every=1 on n0"] {
+    expect problem("schedule {rest}").starts_with("1: ")
+  }
 }
