@@ -40,6 +40,7 @@ pub fn perform(edit cluster: Cluster, command: Command) -> Text {
     :show(:markers) => output = report.markers(cluster)
     :show(:segments) => output = report.segments(cluster)
     :show(:schedule) => output = report.schedule(cluster)
+    :show_all_sessions => output = report.sessions(cluster, lists_all: true)
   }
 
   output

@@ -23,7 +23,7 @@ pub const time_limit = 200
 const merge_time = 3
 
 // What a coordinator saves about a session. Once it has an outcome, that never changes.
-pub data Record { range: KeyRange, started: Int, outcome: Outcome? = none }
+pub data Record { range: KeyRange, started: Int, is_scheduled: Bool, outcome: Outcome? = none }
 
 type Running { session: Session, resend_at: Int }
 type Polling { poll: Poll, resend_at: Int }
@@ -147,12 +147,17 @@ pub fn Node.write(edit self, wall_time: Int, key: Key, take value: Text?) -> Ent
   entry
 }
 
-pub fn Node.start_repair(edit self, now: Int, range: KeyRange) -> SessionId {
+pub fn Node.start_repair(
+  edit self,
+  now: Int,
+  range: KeyRange,
+  is_scheduled: Bool = false,
+) -> SessionId {
   if not @ring.is_in_one_arc(range) { panic("a session's range is in one arc") }
 
   // The record is saved before anything is sent, so a restart can't use the number again.
   id = SessionId { coordinator: @id, number: @history.size + 1 }
-  @history[id] = Record { range, started: now }
+  @history[id] = Record { range, started: now, is_scheduled }
   @running[id] = Running { session: Session(range, @ring.owners(range.from)), resend_at: now }
   @send_requests(now, id)
   id
@@ -166,7 +171,7 @@ fn Node.start_due_piece(edit self, now: Int) {
   piece = @rounds.due_piece(now) else return
   if @is_in_session(piece) { return }
 
-  id = @start_repair(now, piece)
+  id = @start_repair(now, piece, is_scheduled: true)
   @rounds.start_piece(now, id)
 }
 

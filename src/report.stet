@@ -5,19 +5,31 @@ import ./entry { Key, NodeId, Version }
 import ./node { Node, Record }
 import ./segment { Label, Segment, SessionId }
 
-pub fn sessions(cluster: Cluster) -> Text {
-  var records = List<(SessionId, Record)>()
+// Counts every session. Of the scheduled ones, it normally lists only each arc's latest and any
+// that's still pending on an owner.
+pub fn sessions(cluster: Cluster, lists_all: Bool = false) -> Text {
+  var listed = List<(SessionId, Record)>(), committed = 0, failed = 0, undecided = 0
   for node in cluster.nodes {
-    for id, record in node.history { records.push((id, record)) }
+    latest_scheduled = node.history.keys().last_where(id => node.history[id].is_scheduled)
+    for id, record in node.history {
+      match record.outcome {
+        some(:committed(_)) => committed += 1
+        some(:failed(_)) => failed += 1
+        none => undecided += 1
+      }
+
+      is_superseded = record.is_scheduled and id != latest_scheduled
+      if lists_all or not is_superseded or not pending_owners(cluster, id, record).is_empty() {
+        listed.push((id, record))
+      }
+    }
   }
 
-  records.sort_by(((_, record)) => record.started)
-  committed = records.count(((_, record)) => record.outcome is some(:committed(_)))
-  failed = records.count(((_, record)) => record.outcome is some(:failed(_)))
+  listed.sort_by(((_, record)) => record.started)
   section(
-    "Sessions: {committed} committed, {failed} failed, {records.size - committed - failed} undecided",
+    "Sessions: {committed} committed, {failed} failed, {undecided} undecided",
     ["session", "keys", "started", "outcome"],
-    records.map(((id, record)) => [
+    listed.map(((id, record)) => [
       "{id}",
       "{record.range}",
       "{record.started}",
@@ -39,9 +51,13 @@ fn outcome_text(cluster: Cluster, id: SessionId, record: Record) -> Text {
     some(:failed(:coordinator_crashed)) => "failed: its coordinator crashed"
   }
 
-  unaware = cluster.ring.owners(record.range.from)
-    .filter(owner => cluster.nodes[owner].replica.joined.has(id))
+  unaware = pending_owners(cluster, id, record)
   if unaware.is_empty() { text } else { "{text} (still pending on {names(unaware)})" }
+}
+
+fn pending_owners(cluster: Cluster, id: SessionId, record: Record) -> List<NodeId> {
+  cluster.ring.owners(record.range.from)
+    .filter(owner => cluster.nodes[owner].replica.joined.has(id))
 }
 
 // The backlog is the keys for which some owner has an entry that isn't repaired.

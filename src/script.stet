@@ -21,6 +21,7 @@ pub type Command =
   | network(Faults)
   | wait(Int)
   | show(View)
+  | show_all_sessions
 
 pub data Line { number: Int, command: Command }
 
@@ -93,6 +94,7 @@ fn parse_command(ring: Ring, all_words: [Str]) -> Command {
     ["network", ..] => :network(parse_faults(all_words[1..]))
     ["wait", ticks] => :wait(parse_number(ticks, 0, Int.max_value()))
     [word] if View.from_name(word) is some(view) => :show(view)
+    ["sessions", "all"] => :show_all_sessions
     ["schedule", "off"] => :schedule(none)
     ["schedule", ..] => :schedule(parse_schedule(all_words[1..]))
     else => fail Problem {
