@@ -1,11 +1,17 @@
 // A sorted run of entries, which is what a segment contains. Nothing can change one once it's made.
-import ./entry { Entry, Key }
+import ./entry { Entry, Key, Version }
 
-pub type Run { pub readonly entries: List<Entry> }
+pub type Run {
+  pub readonly entries: List<Entry>,
+  // The deletion markers among them, so that a node can look for those without reading all its
+  // data.
+  pub readonly markers: List<Version>,
+}
   // The entries are in order of key, with one for each key.
   claim every j in 0..@entries.size {
     every i in 0..j { @entries[i].key < @entries[j].key }
   }
+  claim every marker: Version { @markers.has(marker) == @entries.has(marker.marker()) }
 
 // Keeps the newest entry for each key.
 pub fn Run.of(entries: [Entry]) -> Run {
@@ -26,7 +32,7 @@ pub fn Run.of(entries: [Entry]) -> Run {
     }
   }
 
-  Run { entries: newest }
+  Run { markers: markers_in(newest), entries: newest }
 }
 
 pub fn Run.get(self, key: Key) -> read Entry? {
@@ -49,5 +55,12 @@ pub fn Run.covers(self, entry: Entry) -> Bool {
 pub fn Run.without(self, is_removed: fn(Entry) -> Bool) -> Run {
   claim result.entries == @entries.filter(entry => not is_removed(entry))
 
-  Run { entries: @entries.filter(entry => not is_removed(entry)) }
+  entries = @entries.filter(entry => not is_removed(entry))
+  Run { markers: markers_in(entries), entries }
+}
+
+fn markers_in(entries: [Entry]) -> List<Version> {
+  claim every marker: Version { result.has(marker) == entries.has(marker.marker()) }
+
+  entries.filter(entry => entry.is_marker()).map(entry => entry.version())
 }

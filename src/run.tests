@@ -20,3 +20,9 @@ test "a run covers its own writes and earlier ones" {
   expect not run.covers(value(2, 6)) and not run.covers(value(3, 1))
   expect run.without(entry => entry.is_marker()).entries.is_empty()
 }
+
+test "a run lists just the markers that it keeps" {
+  run = Run.of([marker(7, 1), value(7, 2), marker(4, 3), marker(2, 5)])
+  expect run.markers == [marker(2, 5).version(), marker(4, 3).version()]
+  expect run.without(entry => entry.key == 2).markers == [marker(4, 3).version()]
+}

@@ -246,8 +246,13 @@ pub fn Store.repaired_markers(self, range: KeyRange) -> List<Version> {
     range.has(marker.key) and holds(@segments, :repaired, marker.marker())
   }
 
-  @select(:repaired, entry => entry.is_marker() and range.has(entry.key))
-    .map(entry => entry.version())
+  var found = List<Version>()
+  for segment in @segments {
+    if segment.label != :repaired { continue }
+    found.append(segment.run.markers.filter(marker => range.has(marker.key)))
+  }
+
+  found
 }
 
 // Only ask about a marker that's repaired on some node. Its session then committed, so this owner
