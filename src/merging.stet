@@ -24,6 +24,23 @@ pub fn choose_all(segments: [Segment]) -> List<List<SegmentId>> {
   groups.values().filter(group => group.size > 1)
 }
 
+// The repaired segments that share a key for which one of them has a marker. Merging them drops
+// each value that's under a marker, and each marker that's under a later write.
+pub fn choose_for_purge(segments: [Segment]) -> List<SegmentId>? {
+  var inputs = Set<SegmentId>()
+  for holder in segments {
+    if holder.label != :repaired or holder.run.markers.is_empty() { continue }
+    for other in segments {
+      if other.label != :repaired or other.id == holder.id { continue }
+      if holder.run.markers.any(marker => other.run.get(marker.key) is not none) {
+        inputs.extend([holder.id, other.id])
+      }
+    }
+  }
+
+  if inputs.is_empty() { none } else { inputs.keys() }
+}
+
 fn tier(size: Int) -> Int {
   if size < fan_in { 0 } else { 1 + tier(size / fan_in) }
 }

@@ -1,5 +1,5 @@
 import ./run { Run }
-import ./samples { value }
+import ./samples { marker, value }
 
 // The segments' ids are their positions.
 fn segments_of(shapes: [(Label, Size)]) -> List<Segment> {
@@ -22,4 +22,15 @@ test "four segments are merged if they have one label and a similar size" {
 
   shapes.push((:unrepaired, 1))
   expect choose(segments_of(shapes)) == [0, 3, 4, 5]
+}
+
+test "a purge merges only the repaired segments that share a marker's key" {
+  var segments = segments_of([(:repaired, 2), (:repaired, 5), (:unrepaired, 5)])
+  expect choose_for_purge(segments) is none
+
+  segments.push(Segment { id: 3, label: :unrepaired, run: Frozen.of(Run.of([marker(3, 2)])) })
+  expect choose_for_purge(segments) is none
+
+  segments[3].label = :repaired
+  expect choose_for_purge(segments) == [3, 1]
 }

@@ -21,6 +21,7 @@ import ./session { Outcome, Reply, Request, Session }
 pub const retry_interval = 10
 pub const time_limit = 200
 const merge_time = 3
+const purge_interval = 10
 
 // What a coordinator saves about a session. Once it has an outcome, that never changes.
 pub data Record { range: KeyRange, started: Int, is_scheduled: Bool, outcome: Outcome? = none }
@@ -183,11 +184,36 @@ fn Node.is_in_session(self, keys: KeyRange) -> Bool {
 
 // Polls the owners of each arc in which this node has repaired markers.
 pub fn Node.start_purge(edit self, now: Int) {
-  for arc in @ring.split(@ring.all_keys()) {
-    markers = @replica.store.repaired_markers(arc)
-    if markers.is_empty() { continue }
-    @polls[arc] = Polling { poll: Poll(now, @ring.owners(arc.from), markers), resend_at: now }
-    @send_poll(now, arc)
+  for arc in @arcs_with_markers() { @start_poll(now, arc) }
+}
+
+// The arcs in which this node has repaired markers, in order.
+fn Node.arcs_with_markers(self) -> List<KeyRange> {
+  claim every arc in result { @ring.has_same_owners(arc) }
+
+  markers = @replica.store.repaired_markers(@ring.all_keys())
+  Set.of(markers.map(marker => @ring.arc_around(marker.key))).keys().sorted_by(arc => arc.from)
+}
+
+fn Node.start_poll(edit self, now: Int, arc: KeyRange) {
+  proved require @ring.has_same_owners(arc)
+
+  markers = @replica.store.repaired_markers(arc)
+  @polls[arc] = Polling { poll: Poll(now, @ring.owners(arc.from), markers), resend_at: now }
+  @send_poll(now, arc)
+}
+
+// Every node merges and polls at the same ticks, so an owner has merged by the time it's asked.
+fn Node.is_purge_due(self, now: Int) -> Bool {
+  @rounds.current is not none and now % purge_interval == 0
+}
+
+// A poll that's under way isn't restarted, or on a slow network it might never have every answer.
+fn Node.purge_on_schedule(edit self, now: Int) {
+  arcs = @arcs_with_markers()
+  @polls.retain((arc, _) => arcs.has(arc))
+  for arc in arcs {
+    if not @polls.has(arc) { @start_poll(now, arc) }
   }
 }
 
@@ -253,6 +279,7 @@ pub fn Node.tick(edit self, now: Int) {
   }
 
   @polls.retain((_, polling) => now - polling.poll.started < time_limit)
+  if @is_purge_due(now) { @purge_on_schedule(now) }
   for arc in @polls.keys() {
     if now >= @polls[arc].resend_at { @send_poll(now, arc) }
   }
@@ -268,6 +295,10 @@ pub fn Node.tick(edit self, now: Int) {
 // Call this for every tick. If a session takes one of a merge's inputs meanwhile, the session wins,
 // and the merge is dropped.
 pub fn Node.merge_in_background(edit self, now: Int) {
+  if @is_purge_due(now) and merging.choose_for_purge(@replica.store.segments) is some(inputs) {
+    _ = @replica.merge(inputs)
+  }
+
   if @merge is some(merge) {
     if now < merge.done_at { return }
     _ = @replica.merge(merge.inputs)

@@ -164,3 +164,18 @@ test "replaying every old message doesn't bring back a purged value" {
   repair(edit nodes)
   expect labels(nodes) == [[], [], []]
 }
+
+test "a node stops polling on a schedule once its markers are gone" {
+  var nodes = List.filled_by(3, id => Node(id, three_nodes))
+  _ = nodes[0].write(1, 1, none)
+  repair(edit nodes)
+  nodes[0].set_schedule(0, Schedule { interval: 1000 })
+  nodes[0].tick(purge_interval)
+  expect nodes[0].take_outbox().count(sent => sent.message is :ask_purge(_, _, _)) == 3
+
+  _ = nodes[0].write(2, 1, "tea")
+  repair(edit nodes)
+  nodes[0].merge_all()
+  nodes[0].tick(purge_interval + retry_interval)
+  expect nodes[0].take_outbox().is_empty()
+}

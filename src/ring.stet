@@ -83,7 +83,11 @@ pub fn Ring.arc_led_by(self, node: NodeId) -> KeyRange {
   KeyRange { from: @arc_start(node), to: @arc_start(node + 1) }
 }
 
-pub fn Ring.arc_around(self, key: Key) -> KeyRange { @arc_led_by(@arc_of(key)) }
+pub fn Ring.arc_around(self, key: Key) -> KeyRange {
+  claim @has_same_owners(result)
+
+  @arc_led_by(@arc_of(key))
+}
 
 pub fn Ring.is_in_one_arc(self, range: KeyRange) -> Bool {
   claim if result { @has_same_owners(range) }
