@@ -211,14 +211,22 @@ test "a script comes from a file, and one that can't be used exits with 2" with 
   })
 }
 
-test "a simulation that heals leaves nothing to repair or purge" (seed: Int) with scenarios {
+fn expect_to_heal(options: Str) {
   with_tool(() => {
-    result = run_command("simulate --heal --keys 10 --crashes 10 --seed={seed}")
+    result = run_command("simulate --heal --keys 10 --crashes 10 {options}")
     expect result.exit_code == 0 and not result.stdout.contains("Refused")
     for line in [" 0 undecided\n", "Backlog: 0 keys to repair\n", "Deletion markers: 0 of 0 "] {
       expect result.stdout.contains(line)
     }
   })
+}
+
+test "a simulation that heals leaves nothing to repair or purge" (seed: Int) with scenarios {
+  expect_to_heal("--seed={seed}")
+}
+
+test "a scheduled simulation heals too" (seed: Int, interval: u8) with scenarios {
+  expect_to_heal("--seed={seed} --schedule {Int(interval) + 1}")
 }
 
 test "a simulation's script runs again with the same result" with scenarios {
@@ -670,6 +678,20 @@ test "a slow and lossy network only delays a scheduled purge" with scenarios {
     ],
     ["Deletion markers: 0 of 0 can be purged"],
   )
+}
+
+test "--schedule adds two lines to a simulation's script" with scenarios {
+  with_tool(() => {
+    plain = run_command("simulate --heal --print-script").stdout
+    expect run_command("simulate --heal --print-script --schedule 40").stdout
+      == plain
+        .replace("delay=5\n", "delay=5\nschedule every=40\n")
+        .replace("\nnetwork\n", "\nschedule off\nnetwork\n")
+    expect run_command("simulate --schedule 40").stdout.contains("Schedule: every 40 ticks, ")
+    for bad in [0, 4294967296] {
+      expect run_command("simulate --schedule {bad}").exit_code == 2
+    }
+  })
 }
 
 // A cluster with two owners for every key, after these commands.

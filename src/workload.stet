@@ -6,6 +6,7 @@ import ./entry { NodeId }
 import ./network { Delay, Percent }
 import ./node { retry_interval, time_limit }
 import ./ring { KeyRange, Ring }
+import ./schedule { Interval }
 
 pub data Workload {
   nodes: Size = 5,  // how many nodes there are
@@ -17,11 +18,12 @@ pub data Workload {
   duplicate: Percent = 5,  // the percentage of messages that arrive twice
   delay: Delay = 5,  // the most ticks that a message takes
   crashes: Percent = 2,  // the percentage of steps that crash a node
+  schedule: Interval? = none,  // also repair on a schedule, with this many ticks between rounds
   heal: Bool = false,  // end by healing every fault, repairing everything and purging
   print_script: Bool = false,  // print the script, and don't run it
 } where 1 <= (owners else 1) <= nodes <= keys, "a cluster needs 1 <= owners <= nodes <= keys"
 
-pub Workload is cli.Cli
+pub Workload is cli.Cli { schedule as "--schedule TICKS" }
 
 pub fn Workload.script(self) -> Text {
   ring = Ring { nodes: @nodes, owners_per_key: @owners else min(3, @nodes), keys: @keys }
@@ -29,6 +31,7 @@ pub fn Workload.script(self) -> Text {
     "cluster nodes={ring.nodes} owners={ring.owners_per_key} keys={ring.keys} seed={@seed}",
     "network drop={@drop} duplicate={@duplicate} delay={@delay}",
   ]
+  if @schedule is some(interval) { lines.push("schedule every={interval}") }
 
   // The network draws from the same seed, so this takes a stream of its own.
   var rng = random.stream(@seed, 1), down = List<NodeId>()
@@ -54,6 +57,7 @@ pub fn Workload.script(self) -> Text {
   }
 
   if @heal {
+    if @schedule is not none { lines.push("schedule off") }
     lines.push("network")
     for id in down { lines.push("restart n{id}") }
 
