@@ -5,11 +5,13 @@ import ./entry { Version }
 import ./network { Faults, in_flight }
 import ./node { time_limit }
 
-// A cluster, and the write that should win for each key.
-type Trial { cluster: Cluster, winners: Map<Key, Entry> = Map() }
+// A cluster, the write that should win for each key, and every write with the tick that accepted
+// it.
+type Trial { cluster: Cluster, winners: Map<Key, Entry> = Map(), writes: List<(Entry, Int)> = [] }
 
 fn Trial.write(edit self, id: NodeId, key: Key, value: Text?) {
   entry = @cluster.write(id, key, value)
+  @writes.push((entry, @cluster.now))
   if @winners.get(key) is some(rival)
       and (rival.stamp.time, rival.stamp.writer) > (entry.stamp.time, id) {
     return
@@ -52,8 +54,12 @@ fn Trial.expect_recovery(edit self) {
       == live.sorted_by(entry => entry.key)
   }
 
-  for key in 0..ring.keys {
-    for owner in ring.owners(key) {
+  @expect_winners()
+}
+
+fn Trial.expect_winners(self) {
+  for key in 0..@cluster.ring.keys {
+    for owner in @cluster.ring.owners(key) {
       expect @cluster.nodes[owner].replica.read(key) == @winners.get(key)?.value
     }
   }
@@ -81,12 +87,15 @@ fn Trial.act(edit self, edit rng: random.Rng) {
   }
 }
 
+fn random_ring(edit rng: random.Rng) -> Ring {
+  nodes = rng.between(1, 4)
+  Ring { nodes, owners_per_key: rng.between(1, nodes), keys: rng.between(nodes, 6) }
+}
+
 test "whatever fails, a later repair brings every owner the winning writes" (seed: Int) {
   set_time_limit(120s)
   var rng = random.new(seed)
-  nodes = rng.between(1, 4)
-  ring = Ring { nodes, owners_per_key: rng.between(1, nodes), keys: rng.between(nodes, 6) }
-  var trial = Trial { cluster: Cluster(ring, seed) }
+  var trial = Trial { cluster: Cluster(random_ring(edit rng), seed) }
   for _ in 0..200 { trial.act(edit rng) }
   trial.expect_recovery()
 }
@@ -169,4 +178,92 @@ test "merging keeps up with writes, even while a session is stuck" {
   segments = trial.cluster.nodes[0].replica.store.segments
   expect segments.size < 20 and segments.any(segment => segment.label is :pending(_))
   trial.expect_recovery()
+}
+
+fn random_schedule(edit rng: random.Rng) -> Schedule {
+  Schedule { interval: u32(rng.between(1, 40)), piece_size: u32(rng.between(1, 3)) }
+}
+
+// Each owner's disk has every write that the report vouches for, or a later one. If it has
+// neither, a deletion has to have been purged, and to have left no older value.
+fn Trial.expect_repaired_as_reported(self) {
+  for (entry, accepted) in @writes {
+    owners = @cluster.ring.owners(entry.key)
+    as_of = @cluster.nodes[owners[0]].rounds.repaired_as_of else continue
+    if accepted > as_of { continue }
+    for owner in owners {
+      newest = @cluster.nodes[owner].replica.store.newest(entry.key)
+      if newest is some(own) and own.covers(entry) { continue }
+      expect newest?.value is none
+      expect @writes.any(((other, _)) => other.is_marker() and other.covers(entry))
+    }
+  }
+}
+
+test "whatever fails, an arc is as repaired as it says, and the schedule alone finishes the job" (
+  seed: Int,
+) {
+  set_time_limit(120s)
+  var rng = random.new(seed)
+  var trial = Trial { cluster: Cluster(random_ring(edit rng), seed) }
+  trial.cluster.set_schedule(random_schedule(edit rng))
+  for _ in 0..200 {
+    match rng.below(100) {
+      0..=1 => trial.cluster.set_schedule(random_schedule(edit rng))
+      2..=3 => trial.cluster.isolate(rng.below(trial.cluster.ring.nodes))
+      4..=9 => trial.heal()
+      else => trial.act(edit rng)
+    }
+
+    trial.expect_repaired_as_reported()
+  }
+
+  // That's time for a session to fail, for the longest wait after that, and for two rounds.
+  trial.heal()
+  trial.cluster.wait(time_limit + 160 + 2 * 50)
+  trial.expect_repaired_as_reported()
+  trial.expect_winners()
+  for node in trial.cluster.nodes {
+    expect node.replica.buffer.is_empty()
+    for segment in node.replica.store.segments {
+      expect segment.label == :repaired and not segment.run.entries.any(entry => entry.is_marker())
+    }
+  }
+}
+
+// The markers that some node holds as repaired, and that no owner has yet to repair.
+fn repaired_everywhere(cluster: Cluster) -> List<Version> {
+  stores = cluster.nodes.map(node => node.replica.store)
+  stores
+    .flat_map(store => store.repaired_markers(cluster.ring.all_keys()))
+    .filter(marker => stores.all(store => store.objection(marker) != :not_repaired))
+}
+
+test "within 50 ticks of healing, any schedule has purged what every owner had repaired" (
+  seed: Int,
+) {
+  set_time_limit(120s)
+  var rng = random.new(seed)
+  var trial = Trial { cluster: Cluster(random_ring(edit rng), seed) }
+  schedule = if rng.chance(0.5) {
+    random_schedule(edit rng)
+  } else {
+    Schedule { interval: u32.max_value() }
+  }
+
+  for _ in 0..5 {
+    // Markers pile up while it's off, and polls get stuck while it's on.
+    if rng.chance(0.5) { trial.cluster.set_schedule(none) }
+    for _ in 0..40 { trial.act(edit rng) }
+    trial.cluster.set_schedule(schedule)
+    for _ in 0..rng.below(10) { trial.act(edit rng) }
+
+    trial.heal()
+    due = repaired_everywhere(trial.cluster)
+    trial.cluster.wait(50)
+    for node in trial.cluster.nodes {
+      entries = node.replica.store.segments.flat_map(segment => segment.run.entries)
+      expect entries.filter(entry => due.has(entry.version())) == []
+    }
+  }
 }
