@@ -54,8 +54,25 @@ amid_many_sessions 'crash n0' 'restart n0' 'wait 10'
 expect_count 1 'Sessions: 0 committed, 2500 failed'
 expect_count 1 'Backlog: 20,000 keys to repair'
 
+# A schedule keeps up with 200,000 keys, and then idles for a million ticks. That takes seconds, or
+# minutes if the nodes read all their data each time they look for markers.
+timeout 40 "$PROGRAM" run > out <<'SCRIPT'
+cluster nodes=5 keys=200000
+schedule every=1000 size=10000
+put 0..200000 first
+delete 0..100
+wait 1000000
+status
+SCRIPT
+expect_count 1 'Sessions: 24000 committed, 0 failed'
+expect_count 5 'committed: compared'
+expect_count 1 '300 markers purged'
+expect_count 1 'Backlog: 0 keys to repair'
+expect_count 1 'Schedule: every 1,000 ticks, 0 overdue'
+
 # The audit ends a run with 1 if a rule is ever broken.
-for faults in '--drop 30 --duplicate 30' '--delay 60 --crashes 10' '--nodes 12 --owners 5'; do
+for faults in '--drop 30 --duplicate 30' '--delay 60 --crashes 10' '--nodes 12 --owners 5' \
+  '--schedule 1 --crashes 10'; do
   "$PROGRAM" simulate --steps 30000 --heal $faults > out
   expect_count 1 ' 0 undecided'
   expect_count 1 'Backlog: 0 keys to repair'
