@@ -115,6 +115,15 @@ pub type Node {
   claim every id: SessionId {
     if @outcome(id) is some(:committed(_)) { @is_confirmed(id) }
   }
+  // The rounds vouch only for what committed sessions have done.
+  claim every key: Key, tick: Int {
+    if @rounds.vouches_for(key, tick) { has_committed_since(@history, key, tick) }
+  }
+  claim if @rounds.current is some(round) and round.running is some(attempt) {
+    @history.get(attempt.session) is some(record)
+      and record.range == round.piece
+      and record.started == attempt.started
+  }
 
 pub fn Node.new(id: NodeId, ring: Ring) -> Node {
   claim result.id == id and result.ring == ring
@@ -154,6 +163,8 @@ pub fn Node.start_repair(
   range: KeyRange,
   is_scheduled: Bool = false,
 ) -> SessionId {
+  claim @history.get(result) == Record { range, started: now, is_scheduled }
+
   if not @ring.is_in_one_arc(range) { panic("a session's range is in one arc") }
 
   // The record is saved before anything is sent, so a restart can't use the number again.
@@ -316,6 +327,7 @@ pub fn Node.merge_all(edit self) {
 // Loses everything that isn't on disk.
 pub fn Node.crash(edit self) {
   claim is_same_on_disk(old @replica, @replica) and identical(@history, old @history)
+  claim @rounds == old @rounds
   claim @replica.buffer.is_empty() and @running.is_empty() and @polls.is_empty()
 
   @replica.crash()

@@ -69,7 +69,15 @@ spec fn keeps_records(before: Map<SessionId, Record>, after: Map<SessionId, Reco
   every id, was in before {
     after.get(id) is some(record)
       and record.range == was.range
+      and record.started == was.started
       and (was.outcome is none or record.outcome == was.outcome)
+  }
+}
+
+// A session for this key started at this tick or later, and committed.
+pub spec fn has_committed_since(history: Map<SessionId, Record>, key: Key, tick: Int) -> Bool {
+  any _, record in history {
+    record.range.has(key) and tick <= record.started and record.outcome is some(:committed(_))
   }
 }
 

@@ -33,11 +33,38 @@ pub type Rounds {
   pub readonly current: Round? = none,
   schedule_set_at: Int = 0,
 }
+  claim every method { @arc == old @arc }
+  claim if @current is some(round) { @arc.from <= round.piece.from and round.piece.to <= @arc.to }
+  // No piece starts before it's due, or is due before its round's time.
+  claim if @current is some(round) and round.running is some(attempt) {
+    round.due <= attempt.started
+  }
+  claim if @current is some(round) and round.time is some(time) { time <= round.due }
+  claim if @current is some(round) { (round.time is none) == (round.piece.from == @arc.from) }
+
+// The last round, or the part of this one that's done, has repaired the key as of this tick.
+pub spec fn Rounds.vouches_for(self, key: Key, tick: Int) -> Bool {
+  @arc.has(key)
+    and ((@repaired_as_of is some(as_of) and tick <= as_of)
+      or (@current is some(round)
+        and round.time is some(time)
+        and tick <= time
+        and key < round.piece.from))
+}
 
 pub fn Rounds.new(arc: KeyRange) -> Rounds { Rounds { arc } }
 
 // Drops any unfinished round. With no schedule, there are no more.
 pub fn Rounds.set_schedule(edit self, now: Int, schedule: Schedule?) {
+  claim @finished == old @finished and @repaired_as_of == old @repaired_as_of
+  claim @current?.schedule == schedule
+  claim if @current is some(round) {
+    round.due == now + round.schedule.interval
+      and round.failures == 0
+      and round.running is none
+      and round.time is none
+  }
+
   @schedule_set_at = now
   @current = schedule.map(given => round_after(now, given, @arc))
 }
@@ -55,6 +82,21 @@ pub fn Rounds.start_piece(edit self, now: Int, session: SessionId) {
 
 // Only the running piece's session counts, and not a typed one or one from a dropped round.
 pub fn Rounds.end_session(edit self, now: Int, session: SessionId, outcome: Outcome) {
+  require if @current?.running is some(attempt) { attempt.started <= now }
+  claim (old @current)?.running?.session == session or self == old self
+  claim @current?.running?.session != session
+
+  // Only a commit counts, for just its piece, and as of no later than it started.
+  claim every key: Key, tick: Int {
+    if @vouches_for(key, tick) and not (old self).vouches_for(key, tick) {
+      outcome is :committed(_)
+        and old @current is some(round)
+        and round.piece.has(key)
+        and round.running is some(attempt)
+        and tick <= attempt.started
+    }
+  }
+
   round = @current else return
   attempt = round.running else return
   if attempt.session != session { return }
