@@ -1,6 +1,9 @@
 // The simulator: nodes, the network between them, and a clock. The audit checks each step that a
 // node takes, and any call here fails with its Violation if a rule is broken.
 import ./audit { Audit }
+import ./coverage {
+  Accepted, all_started_by, misses_nothing, new_write_is_not_missed, step_misses_nothing,
+}
 import ./entry { Entry, Key, NodeId }
 import ./fact { Fact, any_states, states }
 import ./message { Envelope }
@@ -19,9 +22,14 @@ pub type Cluster {
   // How many ticks ahead each node's clock is, which affects only the stamps of its writes.
   pub skews: List<i32>,
   pub readonly audit: Audit,
+  // Every write that a node has accepted.
+  pub readonly writes: ProofOnly<List<Accepted>> = proof_only([]),
 }
   // The rules in src/rules.stet follow from these.
   claim is_sound(@ring, @nodes)
+  claim misses_nothing(@nodes, @writes, @now)
+  claim every write in @writes { @ring.owns(write.entry.stamp.writer, write.entry.key) }
+  claim every method { (old @writes).is_prefix_of(@writes) }
   claim every fact: Fact {
     if @network.carries(fact) { is_true(@nodes, fact) }
   }
@@ -61,12 +69,17 @@ pub fn Cluster.write(edit self, id: NodeId, key: Key, take value: Text?) -> Entr
       and @nodes[id].replica.store.has_held(:unrepaired, result)
       and is_true(@nodes, :written(result))
       and result.stamp.time >= @now + @skews[id]
+      and @writes.has(Accepted { entry: result, tick: @now })
   }
 
   @tick()
   spec before = @nodes
   entry = @nodes[id].write(@now + @skews[id], key, value)
   proof step_is_sound(@ring, before, @nodes, id)
+  proof step_misses_nothing(@ring, before, @nodes, id, @writes, @now)
+  spec write = Accepted { entry, tick: @now }
+  proof new_write_is_not_missed(@nodes, @writes, write)
+  @writes = proof_only(@writes + [write])
   @finish_step(id)
   entry
 }
@@ -78,6 +91,7 @@ pub fn Cluster.start_repair(edit self, id: NodeId, range: KeyRange) {
 
   // A new session has chosen nothing yet.
   proof step_is_sound(@ring, old @nodes, @nodes, id)
+  proof step_misses_nothing(@ring, old @nodes, @nodes, id, @writes, @now)
   @finish_step(id)
 }
 
@@ -87,6 +101,7 @@ pub fn Cluster.set_schedule(edit self, schedule: Schedule?) {
     spec before = @nodes
     @nodes[id].set_schedule(@now, schedule)
     proof step_is_sound(@ring, before, @nodes, id)
+    proof step_misses_nothing(@ring, before, @nodes, id, @writes, @now)
   }
 }
 
@@ -97,6 +112,7 @@ pub fn Cluster.start_purge(edit self, id: NodeId) {
 
   // Asking changes no disk.
   proof step_is_sound(@ring, old @nodes, @nodes, id)
+  proof step_misses_nothing(@ring, old @nodes, @nodes, id, @writes, @now)
   @finish_step(id)
 }
 
@@ -105,6 +121,7 @@ pub fn Cluster.merge_all(edit self, id: NodeId) {
 
   @nodes[id].merge_all()
   proof step_is_sound(@ring, old @nodes, @nodes, id)
+  proof step_misses_nothing(@ring, old @nodes, @nodes, id, @writes, @now)
   @audit.observe_merge(id, @nodes[id].replica.store.segments)
 }
 
@@ -114,6 +131,7 @@ pub fn Cluster.crash(edit self, id: NodeId) {
 
   // Nothing that a node has said depends on its memory.
   proof step_is_sound(@ring, old @nodes, @nodes, id)
+  proof step_misses_nothing(@ring, old @nodes, @nodes, id, @writes, @now)
   @finish_step(id)
 }
 
@@ -123,6 +141,7 @@ pub fn Cluster.restart(edit self, id: NodeId) {
 
   // A restart fails only sessions that had no outcome, so it takes nothing back.
   proof step_is_sound(@ring, old @nodes, @nodes, id)
+  proof step_misses_nothing(@ring, old @nodes, @nodes, id, @writes, @now)
   @finish_step(id)
 }
 
@@ -140,6 +159,9 @@ fn Cluster.tick(edit self) {
       if any_states(arrived, fact) { is_true(@nodes, fact) }
     }
 
+    // This tick's sessions start only after its messages.
+    invariant all_started_by(@nodes, @now - 1)
+
     if not @down.has(envelope.to) { @deliver(envelope) }
   }
 
@@ -153,21 +175,27 @@ fn Cluster.deliver(edit self, take envelope: Envelope) {
     if states(envelope, fact) { is_true(@nodes, fact) }
   }
 
+  proved require all_started_by(@nodes, @now - 1)
+  claim all_started_by(@nodes, @now - 1)
+
   proof may_be_received(@ring, @nodes, envelope)
   Envelope { from, to, message } = take envelope
   @nodes[to].receive(@now, from, message)
   proof step_is_sound(@ring, old @nodes, @nodes, to)
+  proof step_misses_nothing(@ring, old @nodes, @nodes, to, @writes, @now)
   @finish_step(to)
 }
 
 fn Cluster.tick_node(edit self, id: NodeId) {
   @nodes[id].tick(@now)
   proof step_is_sound(@ring, old @nodes, @nodes, id)
+  proof step_misses_nothing(@ring, old @nodes, @nodes, id, @writes, @now)
   @finish_step(id)
 
   spec before = @nodes
   @nodes[id].merge_in_background(@now)
   proof step_is_sound(@ring, before, @nodes, id)
+  proof step_misses_nothing(@ring, before, @nodes, id, @writes, @now)
   @audit.observe_merge(id, @nodes[id].replica.store.segments)
 }
 

@@ -8,7 +8,7 @@ import ./fact { Fact, any_states, reply_states, request_states, states }
 import ./merging
 import ./message { Envelope, Message }
 import ./purge { Poll }
-import ./replica { Replica, is_same_on_disk, moves_forward }
+import ./replica { Replica, is_same_on_disk, joins_nothing, joins_with_everything, moves_forward }
 import ./ring { KeyRange, Ring }
 import ./schedule { Rounds, Schedule }
 import ./segment {
@@ -54,6 +54,11 @@ pub type Node {
   claim every pub method except [receive] {
     loses_nothing(old @replica.store.segments, @replica.store.segments)
       and repairs_nothing(old @replica.store.segments, @replica.store.segments)
+  }
+  // Only a message makes it join a session, and no message starts one.
+  claim every method except [receive] { joins_nothing(old @replica, @replica) }
+  claim every method except [start_repair, start_due_piece, tick] {
+    every id, _ in @history { (old @history).has(id) }
   }
   // A node remembers only what it has heard, and says only what it knows.
   claim every id, running in @running {
@@ -145,6 +150,7 @@ pub fn Node.write(edit self, wall_time: Int, key: Key, take value: Text?) -> Ent
   claim result.key == key and result.value == old value
   claim holds(@replica.store.segments, :unrepaired, result)
   claim @attests(:written(result)) and result.stamp.time >= wall_time
+  claim @ring.owns(@id, key)
 
   owners = @ring.owners(key)
   if not owners.has(@id) { panic("a write goes to one of its key's owners") }
@@ -164,6 +170,7 @@ pub fn Node.start_repair(
   is_scheduled: Bool = false,
 ) -> SessionId {
   claim @history.get(result) == Record { range, started: now, is_scheduled }
+  claim starts_only_at(old @history, @history, now)
 
   if not @ring.is_in_one_arc(range) { panic("a session's range is in one arc") }
 
@@ -231,6 +238,8 @@ fn Node.purge_on_schedule(edit self, now: Int) {
 pub fn Node.receive(edit self, now: Int, from: NodeId, take message: Message) {
   proved require @may_receive(message)
 
+  claim joins_with_everything(old @replica, @replica)
+
   // Only a commit labels anything repaired, and only the answer to a poll takes anything away.
   claim old message is :commit(_)
     or repairs_nothing(old @replica.store.segments, @replica.store.segments)
@@ -281,6 +290,8 @@ fn Node.hear(edit self, envelope: ProofOnly<Envelope>) {
 // Sends again whatever hasn't been answered, gives up on what has taken too long, and starts what
 // the schedule has due. Call this after the tick's messages.
 pub fn Node.tick(edit self, now: Int) {
+  claim starts_only_at(old @history, @history, now)
+
   for id in @running.keys() {
     if now - @history[id].started >= time_limit {
       @decide(now, id, :failed(:timed_out(@running[id].session.unanswered.keys().sorted())))
@@ -387,6 +398,8 @@ fn answer(edit replica: Replica, id: SessionId, request: Request) -> Reply? {
       versions.get(key) == replica.store.pending(id).get(key)?.stamp
     }
   }
+
+  claim joins_with_everything(old replica, replica)
 
   // The rest passes on what every method of Replica claims.
   claim loses_nothing(old replica.store.segments, replica.store.segments)

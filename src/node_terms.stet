@@ -74,6 +74,14 @@ spec fn keeps_records(before: Map<SessionId, Record>, after: Map<SessionId, Reco
   }
 }
 
+pub spec fn starts_only_at(
+  before: Map<SessionId, Record>,
+  after: Map<SessionId, Record>,
+  tick: Int,
+) -> Bool {
+  every id, record in after { before.has(id) or record.started == tick }
+}
+
 // A session for this key started at this tick or later, and committed.
 pub spec fn has_committed_since(history: Map<SessionId, Record>, key: Key, tick: Int) -> Bool {
   any _, record in history {

@@ -118,6 +118,7 @@ pub type Replica {
     }
   }
   claim every method { moves_forward(old self, self) }
+  claim every method except [join] { joins_nothing(old self, self) }
   // Just one method adds to each of the lists that proofs keep.
   claim every method except [hear] { identical(@heard, old @heard) }
   claim every method except [write] { @written == old @written }
@@ -260,6 +261,7 @@ pub fn Replica.join(edit self, session: SessionId, range: KeyRange) -> Bool {
   }
 
   claim result == @joined.has(session)
+  claim joins_with_everything(old self, self)
   claim result or @closed.has(session) or any _, held in @joined { held.overlaps(range) }
   claim loses_nothing(old @store.segments, @store.segments)
   claim repairs_nothing(old @store.segments, @store.segments)

@@ -76,6 +76,19 @@ pub spec fn moves_forward(before: Replica, after: Replica) -> Bool {
     }
 }
 
+pub spec fn joins_nothing(before: Replica, after: Replica) -> Bool {
+  every session, _ in after.joined { before.joined.has(session) }
+}
+
+// A session that's just been joined has left nothing unrepaired in its range.
+pub spec fn joins_with_everything(before: Replica, after: Replica) -> Bool {
+  every session, range in after.joined {
+    before.joined.has(session) or every entry: Entry {
+      if holds(after.store.segments, :unrepaired, entry) { not range.has(entry.key) }
+    }
+  }
+}
+
 pub spec fn is_same_on_disk(a: Replica, b: Replica) -> Bool {
   identical(a.store, b.store)
     and identical(a.joined, b.joined)

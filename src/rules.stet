@@ -1,6 +1,7 @@
 // The rules that span nodes. Each is proved of every Cluster, so it holds after any commands and
 // crashes, whichever messages were lost, repeated or late. src/safety.stet has the argument.
 import ./cluster { Cluster }
+import ./coverage { Accepted, a_commit_spreads_the_write }
 import ./entry { Entry, NodeId, Version }
 import ./safety { is_true, owners_agree }
 import ./segment { Label, SessionId, holds, survives }
@@ -119,5 +120,32 @@ pub proof fn nothing_is_repaired_twice(cluster: Cluster, node: NodeId, done: Ent
 
   claim every id, _ in cluster.nodes[node].replica.joined {
     not is_true(cluster.nodes, :chosen(id, entry.version()))
+  }
+}
+
+// Rule 7: every write to an arc that was accepted by its `repaired as of` tick has been on every
+// owner's disk, or a later write or deletion of its key has.
+pub proof fn an_arc_is_as_repaired_as_it_says(
+  cluster: Cluster,
+  leader: NodeId,
+  write: Accepted,
+  owner: NodeId,
+) {
+  require leader < cluster.nodes.size, cluster.nodes[leader].rounds.arc.has(write.entry.key)
+  require cluster.nodes[leader].rounds.repaired_as_of is some(as_of) and write.tick <= as_of
+  require cluster.writes.has(write), cluster.ring.owns(owner, write.entry.key)
+  claim any own: Entry { has_stored(cluster, owner, own) and own.covers(write.entry) }
+
+  prove cluster.nodes[leader].rounds.vouches_for(write.entry.key, write.tick)
+  prove every id, record in cluster.nodes[leader].history {
+    if record.range.has(write.entry.key)
+        and write.tick <= record.started
+        and record.outcome is some(:committed(_)) {
+      any own: Entry { has_stored(cluster, owner, own) and own.covers(write.entry) }
+    }
+  } by {
+    a_commit_spreads_the_write(
+      cluster.ring, cluster.nodes, cluster.writes, cluster.now, write, id, owner,
+    )
   }
 }

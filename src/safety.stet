@@ -84,6 +84,26 @@ proof fn every_owner_had_it(
   }
 }
 
+// Whatever one owner had pending in a committed session, each has had that or a later write.
+pub proof fn an_offer_reaches_every_owner(
+  ring: Ring,
+  nodes: [Node],
+  id: SessionId,
+  entry: Entry,
+  holder: NodeId,
+  owner: NodeId,
+) {
+  require is_truthful(ring, nodes), holder < nodes.size, ring.owns(owner, entry.key)
+  require is_true(nodes, :committed(id)), nodes[holder].replica.store.has_held(:pending(id), entry)
+  claim any own: Entry {
+    nodes[owner].replica.store.has_held(:pending(id), own) and own.covers(entry)
+  }
+
+  nothing_is_newer_than_the_plan(ring, nodes, id, holder, entry)
+  chosen = Version { key: entry.key, stamp: nodes[id.coordinator].plans[id][entry.key] }
+  every_owner_had_it(ring, nodes, id, chosen, owner)
+}
+
 // So all the owners of a committed session have the same entries to promote.
 pub proof fn owners_agree(
   ring: Ring,
@@ -263,7 +283,7 @@ spec fn follows(before: [Node], after: [Node]) -> Bool {
     }
 }
 
-proof fn step_is_truthful(ring: Ring, before: [Node], after: [Node], stepper: NodeId) {
+pub proof fn step_is_truthful(ring: Ring, before: [Node], after: [Node], stepper: NodeId) {
   require is_truthful(ring, before), is_step(before, after, stepper)
   claim every fact: Fact {
     if is_true(before, fact) { is_true(after, fact) }
