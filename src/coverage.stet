@@ -145,8 +145,6 @@ pub proof fn step_misses_nothing(
   } by {
     writer = write.entry.stamp.writer
     only_joining_takes_part(ring, before, after, stepper, writer, id)
-    prove is_covered(before, write, id)
-    prove is_true(after, :written(write.entry))
     prove if was_offered(before, id, write.entry) { was_offered(after, id, write.entry) }
     if after[writer].replica.joined.get(id) is some(range)
         and range.has(write.entry.key)
@@ -160,10 +158,6 @@ pub proof fn step_misses_nothing(
 pub proof fn new_write_is_not_missed(nodes: [Node], writes: [Accepted], write: Accepted) {
   require misses_nothing(nodes, writes, write.tick), is_true(nodes, :written(write.entry))
   claim misses_nothing(nodes, writes + [write], write.tick)
-
-  prove every id: SessionId { is_covered(nodes, write, id) } by {
-    prove joined_after_start(nodes, write.tick, write.entry.stamp.writer, id)
-  }
 }
 
 pub proof fn a_commit_spreads_the_write(
