@@ -51,6 +51,7 @@ None.
 - A mistake anywhere in a script stops it before its first command.
 - The backlog counts each key once, if any owner has an entry for it that isn't repaired. Reports
   read every disk, even of a node that's down.
+- The schedule's heading groups digits as other counts do, as in "every 1,000 ticks".
 - In the first line of `status`, "markers purged" counts a marker once for each owner that purged
   it, and "dropped" leaves out a message that arrives at a node that's down.
 - A delay or a skew has to fit in 32 bits, so that the clock can't overflow.

@@ -11,6 +11,7 @@ command shows how each session ended, what's left to repair, and which deletion 
 
     tmp/main simulate                          # a made-up run with faults, and its status
     tmp/main simulate --seed 7 --drop 30 --heal
+    tmp/main simulate --schedule 100           # the nodes also repair and purge by themselves
     tmp/main simulate --seed 7 --print-script  # a run's commands, to edit or keep
     tmp/main run examples/missed-deletion.txt  # a script, from a file or standard input
 
@@ -44,13 +45,40 @@ Every tick is simulated, so billions of them take minutes. `--heal` waits out th
 | `repair [KEYS] [on NODE]` | Starts a session for each arc of the ring that the keys touch |
 | `merge [on NODE]` | Merges down to one segment for each label. Smaller merges happen by themselves |
 | `purge [on NODE]` | Starts polling the owners, and purges the markers that they all allow |
+| `schedule every=TICKS [size=KEYS]`, `schedule off` | Has the nodes repair, merge and purge by themselves, or ends that. Both numbers are from 1 to 4294967295 |
 | `wait TICKS` | Lets time pass. On a healthy network, 10 is enough for a session or a purge |
 | `crash NODE`, `restart NODE` | Stops a node, which loses its memory and keeps its disk, or starts it again |
 | `isolate NODE`, `rejoin NODE` | Cuts a node off from the others, or connects it again |
 | `network drop=0 duplicate=0 delay=1` | Sets two percentages and the longest delay. Any that's left out goes back to these |
 | `skew NODE TICKS` | Sets how far ahead, or behind, the clock is that stamps a node's writes |
-| `status` | Prints `sessions`, `backlog` and `markers`, which are commands too |
+| `status` | Prints `sessions`, `backlog` and `markers`, which are commands too, and `schedule` while one is on |
+| `schedule` | Prints how far each arc's rounds have got |
+| `sessions all` | Lists every session. Of the scheduled ones, `sessions` lists only each arc's latest and any still pending on an owner |
 | `segments` | Lists every segment |
+
+## Schedules
+Each arc's first owner repairs it in rounds, one session at a time, in pieces of `size` keys or else
+whole. The first round is due TICKS after the command. A round's time is when its first committed
+session started, and the next is due TICKS after that. Missed rounds aren't made up.
+
+A piece waits while its node is down or in an overlapping session. One that fails is due again after
+10 ticks, then 20, 40, 80, and 160 from then on. All of that survives a crash. Setting or ending a
+schedule drops unfinished rounds and their failures. Their sessions carry on and, like typed
+repairs, count toward no round.
+
+    Schedule: every 100 ticks, 1 overdue
+      keys  rounds  repaired as of  failures  state
+      0..3  2       200             0         0..2 due at 300
+      3..6  1       100             1         repairing 5..6
+      6..9  0       never           0         n2 is down
+
+`repaired as of` is the last finished round's time, and `failures` counts those in a row. An arc is
+overdue when more than twice TICKS have passed since then, or since the schedule was set if that's
+later.
+
+Markers don't wait for rounds. With all its owners up and connected on a faultless network, a marker
+that they've all repaired is gone within 50 ticks. Nodes look at their repaired markers every 10
+ticks, so 20,000 that wait 100,000 ticks for a crashed owner take about half a minute to simulate.
 
 ## How it works
 **A session** is a two-phase commit (src/session.stet, src/replica.stet). Each owner labels the
@@ -62,13 +90,15 @@ the owners promote their pending data. If the session fails, they label it unrep
 unrepaired values under it, and refuses late copies of them. Repaired values under it never travel,
 and go in an ordinary merge. A node purges the marker once every owner says that it's done with both.
 
-src/node.stet has the rules that a node follows, and src/cluster.stet is the simulator.
+src/node.stet has the rules that a node follows, src/schedule.stet says which piece is due, and
+src/cluster.stet is the simulator.
 
 ## What's proved, and what isn't
 The rules' numbers are those in NOTES.md.
 
 These are **proved of the whole cluster** (src/rules.stet), for any number of nodes, after any
-commands and crashes, and whichever messages are lost, repeated or late:
+commands and crashes, with or without a schedule (rule 8), and whichever messages are lost, repeated
+or late:
 - If a node has labeled an entry repaired, every owner has had that very entry on disk (rule 1).
 - An accepted write is on its writer's disk. Whatever has been on a disk is still there, unless a
   later write has replaced it or a deletion that every owner has repaired covers it (rule 3).
@@ -76,6 +106,8 @@ commands and crashes, and whichever messages are lost, repeated or late:
   its buffer (rule 4). None ever gets one again, or answers a read with one (rule 5).
 - Once a node has repaired a write, neither that nor an older write to its key is ever in the node's
   backlog again, or among the versions that a session it's in settles on (rule 6).
+- Every write to an arc that was accepted by its `repaired as of` tick has been on every owner's
+  disk, or a later write or deletion of its key has (rule 7, by the argument in src/coverage.stet).
 - Two stored entries with the same stamp are the same write, so comparing stamps is enough.
 
 They rest on one more: whatever a message promises is still true when it arrives. A refusal, such as
@@ -92,8 +124,8 @@ These are **proved of one node**:
   owner has confirmed, and nothing but a commit labels data repaired. An owner that's told that a
   session failed keeps every entry.
 - A saved outcome never changes, and a restart fails the sessions that have none. A crash keeps the
-  segments, the outcomes, the joined and closed sessions, the clock and the fence. It loses the
-  buffer, the running sessions and the polls.
+  segments, the outcomes, the joined and closed sessions, the rounds, the clock and the fence. It
+  loses the buffer, the running sessions and the polls.
 - A new write is the newest that its node has for the key, and its stamp isn't behind that node's
   clock.
 - A node purges only repaired markers that its poll asked about and that every owner allowed. An
@@ -110,9 +142,13 @@ These are **checked at run time**:
   in the buffers.
 - A coordinator panics if an entry that it fetched isn't the version that it chose. The proofs about
   deliveries, and those of the whole cluster, rely on that check.
+- A node panics if a scheduled piece starts before it's due, or ends before it started. The proof of
+  rule 7 relies on those checks.
 
 These are **only tested**: that no node panics, that the cluster converges on the winning writes
 once its faults heal, that a purge takes every marker that can go, retries and time limits, that the
 audit notices a breach and the command then exits with 1, that the ring's pieces cover a range, the
-reports, and reading scripts. The tests crash each node at each tick of a session, replay old
-messages, and run random faults against a plain map of the writes.
+reports, and reading scripts. So are a schedule's timing, that it alone empties the backlog and
+purges every marker (rule 9), the 50 ticks, and that a node with no repaired markers does no extra
+merging or polling. The tests crash each node at each tick of a session, replay old messages, and
+run random faults against a plain map of the writes.
