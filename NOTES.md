@@ -1,7 +1,12 @@
 # Notes
 
 ## Open questions about the spec
-None.
+- Should `cancel` do anything for a session that has committed, but is still pending on an owner? The
+  ticket would have its data labeled unrepaired, but another owner may have repaired it already, and
+  the next session would hand it back to that owner (rule 6). Even before any owner has heard, the
+  commit is saved, sent and counted toward its round (rule 10). So that cancel is refused, and the
+  keys stay blocked until the owner hears from the coordinator. It could instead finish the commit on
+  every owner, which would free them safely, but would leave the session listed as committed.
 
 ## Rules that must always hold
 1. Data is labeled repaired only when every owner has durably received it.
@@ -16,6 +21,10 @@ None.
    disk, unless a later write or deletion replaced it, whatever the faults.
 8. Scheduled repairs, merges and purges keep every rule that typed ones do.
 9. Once writes stop and faults heal, the schedule alone empties the backlog and purges every marker.
+10. A session's saved outcome never changes.
+11. After a cancel that isn't refused, no owner ever has anything pending for that session again,
+    however late its messages arrive and whichever nodes restart.
+12. A cancel loses no write, and leaves every other session's outcome and pending data as they were.
 
 ## Other rules
 - Disks are simulated, so no data outlasts the command, and each run starts with an empty cluster.
@@ -35,10 +44,14 @@ None.
   It also refuses one if it has repaired that write, or a later one to the same key.
 - Unanswered requests are sent again every 10 ticks, and a session or a purge poll gives up after
   200. A session takes up to six hops, so a delay of over 33 ticks can time it out.
-- A session fails if an owner has part of its range in another session, or if its coordinator
-  restarts before deciding. Only a scheduled one is tried again.
+- A session fails if an owner has part of its range in another session, or if it's cancelled or its
+  coordinator restarts before deciding. Only a scheduled one is tried again.
 - A range stays pending while its session's coordinator is down, since an owner that gave up could
-  contradict a commit. Every other repair of those keys fails until the coordinator restarts.
+  contradict a commit. Every other repair of those keys fails until the coordinator restarts, or the
+  session is cancelled.
+- A cancel of a session that has committed, and is still pending on an owner, prints
+  `Refused: n0#3 has committed`.
+- A session's number in `cancel` may be of any size, and may have leading zeros, as a node's may.
 - A node merges by itself when it has four segments with one label and a similar size. Without a
   schedule it purges only when told to. A typed `purge` restarts a poll that's under way.
 - On a schedule, a node looks for repaired markers at every tenth tick. It merges the repaired
