@@ -8,10 +8,14 @@ import ./entry { Entry, Key, NodeId }
 import ./fact { Fact, any_states, states }
 import ./message { Envelope }
 import ./network { Faults, Network }
-import ./node { Node }
+import ./node { Node, Record }
 import ./ring { KeyRange, Ring }
 import ./safety { is_sound, is_true, may_be_received, step_is_sound }
 import ./schedule { Schedule }
+import ./segment { SessionId }
+
+// Why a session can't be cancelled.
+pub type Refusal = not_started | over | committed
 
 pub type Cluster {
   pub readonly ring: Ring,
@@ -60,6 +64,11 @@ pub fn Cluster.live_owner(self, key: Key) -> NodeId? {
   @ring.owners(key).first_where(owner => not @down.has(owner))
 }
 
+// The owners that have joined a session, and haven't heard its outcome.
+pub fn Cluster.pending_owners(self, id: SessionId, record: Record) -> List<NodeId> {
+  @ring.owners(record.range.from).filter(owner => @nodes[owner].replica.joined.has(id))
+}
+
 // A write takes a tick, so that on clocks that agree, the later of two writes wins.
 pub fn Cluster.write(edit self, id: NodeId, key: Key, take value: Text?) -> Entry {
   require not @down.has(id)
@@ -103,6 +112,28 @@ pub fn Cluster.set_schedule(edit self, schedule: Schedule?) {
     proof step_is_sound(@ring, before, @nodes, id)
     proof step_misses_nothing(@ring, before, @nodes, id, @writes, @now)
   }
+}
+
+// Fails a session and frees its keys, or says why not. This reaches a node even if it's down.
+pub fn Cluster.cancel(edit self, id: SessionId) -> Refusal? {
+  record = @nodes[id.coordinator].history.get(id) else return :not_started
+  if record.outcome is not none and @pending_owners(id, record).is_empty() { return :over }
+
+  // Any owner may have repaired the data, or be about to, so no other may give it back.
+  if record.outcome is some(:committed(_)) { return :committed }
+
+  @nodes[id.coordinator].cancel(@now, id)
+
+  // An owner that hasn't joined is told too, so that a late request can't make it join.
+  for owner in @ring.owners(record.range.from) { @abort_on(owner, id) }
+
+  none
+}
+
+// Hands an owner the news that a session has failed, without using the network.
+fn Cluster.abort_on(edit self, owner: NodeId, id: SessionId) {
+  @nodes[owner].receive(@now, id.coordinator, :abort(id))
+  @audit.observe(owner, @nodes[owner].replica.store.segments)
 }
 
 pub fn Cluster.start_purge(edit self, id: NodeId) {

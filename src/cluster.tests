@@ -267,3 +267,60 @@ test "within 50 ticks of healing, any schedule has purged what every owner had r
     }
   }
 }
+
+// Each node has a write that the others lack, so this session takes all six hops to commit.
+fn trial_with_session() -> (Trial, SessionId) {
+  var trial = Trial { cluster: Cluster(Ring { nodes: 3, owners_per_key: 3, keys: 9 }, 1) }
+  trial.cluster.set_faults(Faults { drop: 100 })
+  for id in 0..3 { trial.write(id, id, "only on n{id}") }
+  trial.cluster.set_faults(Faults {})
+  trial.cluster.start_repair(0, KeyRange { from: 0, to: 3 })
+  (trial, SessionId { coordinator: 0, number: 1 })
+}
+
+fn is_pending_anywhere(cluster: Cluster, id: SessionId) -> Bool {
+  cluster.nodes.any(
+    node => node.replica.joined.has(id)
+      or node.replica.store.segments.any(segment => segment.label == :pending(id))
+  )
+}
+
+test "a session may be cancelled at any tick before it commits, whichever node is down" {
+  var (trial, id) = trial_with_session()
+  trial.cluster.wait(each(0..6))
+  trial.cluster.crash(each(0..3))
+  expect trial.cluster.cancel(id) is none
+  expect trial.cluster.cancel(id) == :over
+
+  trial.heal()
+  for _ in 0..15 {
+    expect not is_pending_anywhere(trial.cluster, id)
+    trial.cluster.wait(1)
+  }
+
+  expect trial.cluster.nodes[0].history[id].outcome == :failed(:cancelled)
+  trial.expect_recovery()
+}
+
+test "a cancel takes no time, and sends nothing then or later" {
+  var (trial, id) = trial_with_session()
+  trial.cluster.crash(2)
+  trial.cluster.wait(5)
+  (now, sent) = (trial.cluster.now, trial.cluster.network.sent)
+  expect trial.cluster.cancel(id) is none and trial.cluster.now == now
+
+  trial.heal()
+  trial.cluster.wait(time_limit)
+  expect trial.cluster.network.sent == sent
+}
+
+test "a commit can't be cancelled, whether or not any owner has heard of it" {
+  var (trial, id) = trial_with_session()
+  trial.cluster.wait(6)
+  trial.cluster.crash(each(0..3))
+  trial.cluster.wait(each(0, 1))
+  expect trial.cluster.cancel(id) == :committed and is_pending_anywhere(trial.cluster, id)
+
+  trial.expect_recovery()
+  expect trial.cluster.cancel(id) == :over
+}

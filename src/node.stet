@@ -372,6 +372,11 @@ pub fn Node.restart(edit self, now: Int) {
   }
 }
 
+// Fails a session of this node's, unless it has an outcome already. The caller tells the owners.
+pub fn Node.cancel(edit self, now: Int, id: SessionId) {
+  if @history[id].outcome is none { @save_outcome(now, id, :failed(:cancelled)) }
+}
+
 // An owner's answer to a coordinator, or none if the session is already over here.
 fn answer(edit replica: Replica, id: SessionId, request: Request) -> Reply? {
   proved require if request is :deliver(entries) {
@@ -470,10 +475,17 @@ fn Node.decide(edit self, now: Int, id: SessionId, take outcome: Outcome) {
     other == id or @history.get(other) == (old @history).get(other)
   }
 
+  @save_outcome(now, id, outcome)
+  for owner in @ring.owners(@history[id].range.from) { @tell_outcome(id, owner) }
+}
+
+fn Node.save_outcome(edit self, now: Int, id: SessionId, take outcome: Outcome) {
+  require @history.get(id) is some(record) and record.outcome is none
+  proved require if outcome is :committed(_) { @is_confirmed(id) }
+
   _ = @running.swap_remove(id)
   @rounds.end_session(now, id, outcome)
   @history[id].outcome = outcome
-  for owner in @ring.owners(@history[id].range.from) { @tell_outcome(id, owner) }
 }
 
 fn Node.tell_outcome(edit self, id: SessionId, to: NodeId) {

@@ -19,7 +19,7 @@ pub fn sessions(cluster: Cluster, lists_all: Bool = false) -> Text {
       }
 
       is_superseded = record.is_scheduled and id != latest_scheduled
-      if lists_all or not is_superseded or not pending_owners(cluster, id, record).is_empty() {
+      if lists_all or not is_superseded or not cluster.pending_owners(id, record).is_empty() {
         listed.push((id, record))
       }
     }
@@ -49,15 +49,11 @@ fn outcome_text(cluster: Cluster, id: SessionId, record: Record) -> Text {
     some(:failed(:busy(owner))) => "failed: n{owner} was in another session"
     some(:failed(:timed_out(silent))) => "failed: no answer from {names(silent)}"
     some(:failed(:coordinator_crashed)) => "failed: its coordinator crashed"
+    some(:failed(:cancelled)) => "failed: cancelled"
   }
 
-  unaware = pending_owners(cluster, id, record)
+  unaware = cluster.pending_owners(id, record)
   if unaware.is_empty() { text } else { "{text} (still pending on {names(unaware)})" }
-}
-
-fn pending_owners(cluster: Cluster, id: SessionId, record: Record) -> List<NodeId> {
-  cluster.ring.owners(record.range.from)
-    .filter(owner => cluster.nodes[owner].replica.joined.has(id))
 }
 
 // The backlog is the keys for which some owner has an entry that isn't repaired.

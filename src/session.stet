@@ -12,7 +12,7 @@ pub type Reply = offer(Versions) | busy | entries(List<Entry>) | stored
 
 pub type Outcome = committed(Totals) | failed(Reason)
 pub data Totals { keys_compared: Size, entries_delivered: Int }
-pub type Reason = busy(NodeId) | timed_out(List<NodeId>) | coordinator_crashed
+pub type Reason = busy(NodeId) | timed_out(List<NodeId>) | coordinator_crashed | cancelled
 
 pub type Session {
   pub readonly owners: List<NodeId>,
