@@ -43,6 +43,7 @@ Every tick is simulated, so billions of them take minutes. `--heal` waits out th
 | `put KEYS VALUE [on NODE]`, `delete KEYS [on NODE]` | Writes at that owner, or the first that's up |
 | `get KEYS` | Prints what each owner has |
 | `repair [KEYS] [on NODE]` | Starts a session for each arc of the ring that the keys touch |
+| `cancel SESSION` | Fails a session, such as `n0#3`, and frees its keys at once |
 | `merge [on NODE]` | Merges down to one segment for each label. Smaller merges happen by themselves |
 | `purge [on NODE]` | Starts polling the owners, and purges the markers that they all allow |
 | `schedule every=TICKS [size=KEYS]`, `schedule off` | Has the nodes repair, merge and purge by themselves, or ends that. Both numbers are from 1 to 4294967295 |
@@ -79,6 +80,23 @@ later.
 Markers don't wait for rounds. With all its owners up and connected on a faultless network, a marker
 that they've all repaired is gone within 50 ticks. Nodes look at their repaired markers every 10
 ticks, so 20,000 that wait 100,000 ticks for a crashed owner take about half a minute to simulate.
+
+## Cancelling a session
+A stuck session blocks every other repair of its keys. `cancel n0#3` has each owner label its pending
+data unrepaired again, including what it delivered, so a new repair can start in the same tick. Like
+`schedule`, it reaches every node at once, even one that's down or isolated. It takes no time, sends
+no messages, and prints nothing when it works.
+
+The session is listed as `failed: cancelled`, unless it had already failed for another reason.
+Cancelling a schedule's running piece is one more failure of that piece, with the usual wait.
+
+A cancel that's refused changes nothing, and the script goes on:
+
+| It prints | If the session |
+|-|-|
+| `Refused: there's no session n0#3` | hasn't started |
+| `Refused: n0#3 is over` | has ended, and is pending nowhere |
+| `Refused: n0#3 has committed` | has committed, and is still pending on an owner. Others may have repaired the data, so that owner has to hear from the coordinator and do the same |
 
 ## How it works
 **A session** is a two-phase commit (src/session.stet, src/replica.stet). Each owner labels the

@@ -1,5 +1,5 @@
 // Carries out a script's commands on a cluster.
-import ./cluster { Cluster }
+import ./cluster { Cluster, Refusal }
 import ./entry { NodeId }
 import ./report
 import ./ring { KeyRange }
@@ -24,6 +24,10 @@ pub fn perform(edit cluster: Cluster, command: Command) -> Text {
       owner = choose_owner(cluster, piece, on, edit output) else continue
       cluster.start_repair(owner, piece)
     }
+    :cancel(name, some(id)) => if cluster.cancel(id) is some(refusal) {
+      output = refusal_text(name, refusal)
+    }
+    :cancel(name, none) => output = refusal_text(name, :not_started)
     :merge(on) => for id in choose_nodes(cluster, on, edit output) { cluster.merge_all(id) }
     :purge(on) => for id in choose_nodes(cluster, on, edit output) { cluster.start_purge(id) }
     :schedule(schedule) => cluster.set_schedule(schedule)
@@ -44,6 +48,14 @@ pub fn perform(edit cluster: Cluster, command: Command) -> Text {
   }
 
   output
+}
+
+fn refusal_text(session: Str, refusal: Refusal) -> Text {
+  match refusal {
+    :not_started => "Refused: there's no session {session}\n"
+    :over => "Refused: {session} is over\n"
+    :committed => "Refused: {session} has committed\n"
+  }
 }
 
 // The named node, or else the first owner that's up. If there's none, it says why.

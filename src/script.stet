@@ -3,6 +3,7 @@ import ./entry { Key, NodeId }
 import ./network { Delay, Faults, Percent }
 import ./ring { KeyRange, Ring }
 import ./schedule { Interval, PieceSize, Schedule }
+import ./segment { SessionId }
 
 pub type View = status | sessions | backlog | markers | segments | schedule
 
@@ -10,6 +11,7 @@ pub type Command =
   | write(keys: KeyRange, value: Text?, on: NodeId?)  // With no value, it deletes.
   | get(keys: KeyRange)
   | repair(keys: KeyRange?, on: NodeId?)
+  | cancel(name: Text, id: SessionId?)  // A number that no session could reach has no id.
   | merge(on: NodeId?)
   | purge(on: NodeId?)
   | schedule(Schedule?)  // With none, it ends the schedule.
@@ -85,6 +87,7 @@ fn parse_command(ring: Ring, all_words: [Str]) -> Command {
 
   match all_words {
     ["get", keys] => :get(parse_keys(ring, keys))
+    ["cancel", session] => parse_cancel(ring, session)
     ["crash", node] => :crash(parse_node(ring, node))
     ["restart", node] => :restart(parse_node(ring, node))
     ["isolate", node] => :isolate(parse_node(ring, node))
@@ -115,6 +118,18 @@ fn parse_keys(ring: Ring, word: Str) -> KeyRange {
 fn parse_node(ring: Ring, word: Str) -> NodeId {
   if word.strip_prefix("n")?.parse_digits(10) is some(id) and id < ring.nodes { return NodeId(id) }
   fail Problem { text: "expected a node from n0 to n{ring.nodes - 1}, not \"{word}\"" }
+}
+
+fn parse_cancel(ring: Ring, word: Str) -> Command {
+  (node, rest) = word.cut('#')
+  if rest is some(digits) and digits.parse_size_clamped() is some(size) and size >= 1 {
+    coordinator = parse_node(ring, node)
+    number = digits.parse_digits(10) else return :cancel(word, none)
+    id = SessionId { coordinator, number }
+    return :cancel("{id}", id)
+  }
+
+  fail Problem { text: "expected a session such as n0#1, not \"{word}\"" }
 }
 
 fn parse_number(word: Str, low: Int, high: Int) -> Int {

@@ -52,3 +52,16 @@ test "a schedule's numbers are from 1 to 4294967295, and a size needs an interva
     expect problem("schedule {rest}").starts_with("1: ")
   }
 }
+
+test "a session's name is a node, # and a number from 1 up" {
+  expect command(each("cancel n2#30", "cancel n02#030"))
+    == :cancel("n2#30", SessionId { coordinator: 2, number: 30 })
+
+  for bad in ["n0", "n0#", "n0#0", "n0#00", "n0#-1", "n0#+1", "n0#x", "n0#1#2"] {
+    expect problem("cancel {bad}") == "1: expected a session such as n0#1, not \"{bad}\""
+  }
+
+  for rest in ["", "#1", "0#1", "n3#1", "n0 #1", "n0#1 n0#2", "n0#1 on n0"] {
+    expect problem("cancel {rest}").starts_with("1: ")
+  }
+}
