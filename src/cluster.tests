@@ -4,6 +4,7 @@ import random
 import ./entry { Version }
 import ./network { Faults, in_flight }
 import ./node { time_limit }
+import ./segment { Label }
 
 // A cluster, the write that should win for each key, and every write with the tick that accepted
 // it.
@@ -323,4 +324,60 @@ test "a commit can't be cancelled, whether or not any owner has heard of it" {
 
   trial.expect_recovery()
   expect trial.cluster.cancel(id) == :over
+}
+
+fn labeled_entries(node: Node) -> List<(Label, Entry)> {
+  node.replica.store.segments.flat_map(
+    segment => segment.run.entries.map(entry => (segment.label, entry))
+  )
+}
+
+// Returns whether it worked. Only then may any labels or outcome change, and only that session's.
+fn Trial.cancel(edit self, id: SessionId) -> Bool {
+  before = @cluster.nodes
+  is_cancelled = @cluster.cancel(id) is none
+  for was in before {
+    node = @cluster.nodes[was.id]
+    var entries = labeled_entries(was), history = copy was.history
+    if is_cancelled {
+      for edit entry in entries {
+        if entry.0 == :pending(id) { entry.0 = :unrepaired }
+      }
+
+      if edit history.get(id) is some(record) and record.outcome is none {
+        record.outcome = :failed(:cancelled)
+      }
+    }
+
+    expect labeled_entries(node) == entries and node.history == history
+    expect node.replica.buffer == was.replica.buffer
+  }
+
+  is_cancelled
+}
+
+test "a cancelled session is never pending again, whatever fails or arrives late" (seed: Int) {
+  set_time_limit(120s)
+  var rng = random.new(seed), overheard = List<Envelope>(), cancelled = List<SessionId>()
+  var trial = Trial { cluster: Cluster(random_ring(edit rng), seed) }
+  if rng.chance(0.5) { trial.cluster.set_schedule(random_schedule(edit rng)) }
+  for _ in 0..100 {
+    trial.act(edit rng)
+    overheard.append(in_flight(trial.cluster.network))
+    if rng.choice(overheard) is some(envelope) {
+      trial.cluster.network.send(trial.cluster.now, envelope)
+    }
+
+    // This is one of a node's last two sessions, or its next.
+    coordinator: NodeId = rng.below(trial.cluster.ring.nodes)
+    number = trial.cluster.nodes[coordinator].history.size + rng.between(-1, 1)
+    id = SessionId { coordinator, number }
+    if rng.chance(0.5) and trial.cancel(id) { cancelled.push(id) }
+
+    expect cancelled.filter(session => is_pending_anywhere(trial.cluster, session)) == []
+    trial.expect_repaired_as_reported()
+  }
+
+  trial.cluster.set_schedule(none)
+  trial.expect_recovery()
 }

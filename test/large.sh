@@ -54,6 +54,11 @@ amid_many_sessions 'crash n0' 'restart n0' 'wait 10'
 expect_count 1 'Sessions: 0 committed, 2500 failed'
 expect_count 1 'Backlog: 20,000 keys to repair'
 
+amid_many_sessions 'crash n0' "$(seq -f 'cancel n0#%g' 1 2500)"
+expect_count 2500 'failed: cancelled'
+expect_count 0 'still pending'
+expect_count 1 'Backlog: 20,000 keys to repair'
+
 # A schedule keeps up with 200,000 keys, and then idles for a million ticks. That takes seconds, or
 # minutes if the nodes read all their data each time they look for markers.
 timeout 40 "$PROGRAM" run > out <<'SCRIPT'
