@@ -126,6 +126,12 @@ or late:
   backlog again, or among the versions that a session it's in settles on (rule 6).
 - Every write to an arc that was accepted by its `repaired as of` tick has been on every owner's
   disk, or a later write or deletion of its key has (rule 7, by the argument in src/coverage.stet).
+- A cancel works exactly when its session is undecided, or has failed and is still pending on a node.
+  The session has then failed as cancelled, or for its first reason. Any other changes nothing.
+- After a cancel that works, no node is ever in that session again, or has anything pending for it
+  (rule 11).
+- A cancel keeps every entry, on disk or buffered. It relabels only its own session's pending data,
+  as unrepaired, and changes no other session's outcome or pending data (rule 12).
 - Two stored entries with the same stamp are the same write, so comparing stamps is enough.
 
 They rest on one more: whatever a message promises is still true when it arrives. A refusal, such as
@@ -141,9 +147,9 @@ These are **proved of one node**:
 - An owner confirms a delivery only when all of it is on disk. A commit is saved only when every
   owner has confirmed, and nothing but a commit labels data repaired. An owner that's told that a
   session failed keeps every entry.
-- A saved outcome never changes, and a restart fails the sessions that have none. A crash keeps the
-  segments, the outcomes, the joined and closed sessions, the rounds, the clock and the fence. It
-  loses the buffer, the running sessions and the polls.
+- A saved outcome never changes (rule 10), and a restart fails the sessions that have none. A crash
+  keeps the segments, the outcomes, the joined and closed sessions, the rounds, the clock and the
+  fence. It loses the buffer, the running sessions and the polls.
 - A new write is the newest that its node has for the key, and its stamp isn't behind that node's
   clock.
 - A node purges only repaired markers that its poll asked about and that every owner allowed. An
@@ -168,5 +174,6 @@ once its faults heal, that a purge takes every marker that can go, retries and t
 audit notices a breach and the command then exits with 1, that the ring's pieces cover a range, the
 reports, and reading scripts. So are a schedule's timing, that it alone empties the backlog and
 purges every marker (rule 9), the 50 ticks, and that a node with no repaired markers does no extra
-merging or polling. The tests crash each node at each tick of a session, replay old messages, and
-run random faults against a plain map of the writes.
+merging or polling. So are which reason a refused cancel gives, that a cancel takes no time and sends
+no messages, and that a new repair can start in the same tick. The tests crash each node at each tick
+of a session, replay old messages, and run random faults against a plain map of the writes.

@@ -2,13 +2,14 @@
 // node takes, and any call here fails with its Violation if a rule is broken.
 import ./audit { Audit }
 import ./coverage {
-  Accepted, all_started_by, misses_nothing, new_write_is_not_missed, step_misses_nothing,
+  Accepted, all_started_by, misses_nothing, new_write_is_not_missed, record_of, step_misses_nothing,
 }
 import ./entry { Entry, Key, NodeId }
 import ./fact { Fact, any_states, states }
 import ./message { Envelope }
 import ./network { Faults, Network }
 import ./node { Node, Record }
+import ./replica { gives_back_only }
 import ./ring { KeyRange, Ring }
 import ./safety { is_sound, is_true, may_be_received, step_is_sound }
 import ./schedule { Schedule }
@@ -42,6 +43,33 @@ pub type Cluster {
       if is_true(old @nodes, fact) { is_true(@nodes, fact) }
     }
   }
+  claim every method {
+    every id: SessionId {
+      if is_closed(old @nodes, id) { is_closed(@nodes, id) }
+    }
+  }
+
+// The session has started, and each of its owners has heard its outcome.
+pub spec fn is_closed(nodes: [Node], id: SessionId) -> Bool {
+  record_of(nodes, id) is not none and every owner in 0..nodes.size {
+    if nodes[id.coordinator].has_invited(owner, id) { nodes[owner].replica.closed.has(id) }
+  }
+}
+
+spec fn have_closed(nodes: [Node], owners: [NodeId], id: SessionId) -> Bool {
+  every owner in owners { owner < nodes.size and nodes[owner].replica.closed.has(id) }
+}
+
+// No entry is lost, and every other session has the same outcome and the same pending data.
+spec fn changes_only(before: [Node], after: [Node], id: SessionId) -> Bool {
+  after.size == before.size
+    and (every other: SessionId {
+      other == id or record_of(after, other) == record_of(before, other)
+    })
+    and every node in 0..before.size {
+      gives_back_only(before[node].replica, after[node].replica, id)
+    }
+}
 
 pub fn Cluster.new(ring: Ring, seed: Int) -> Cluster {
   Cluster {
@@ -66,6 +94,16 @@ pub fn Cluster.live_owner(self, key: Key) -> NodeId? {
 
 // The owners that have joined a session, and haven't heard its outcome.
 pub fn Cluster.pending_owners(self, id: SessionId, record: Record) -> List<NodeId> {
+  claim if record_of(@nodes, id) == record {
+    every node in 0..@nodes.size { result.has(node) == @nodes[node].replica.joined.has(id) }
+  }
+
+  prove every node in 0..@nodes.size {
+    if @nodes[node].replica.joined.get(id) is some(range) {
+      is_true(@nodes, :invited(node, id, range))
+    }
+  }
+
   @ring.owners(record.range.from).filter(owner => @nodes[owner].replica.joined.has(id))
 }
 
@@ -116,6 +154,22 @@ pub fn Cluster.set_schedule(edit self, schedule: Schedule?) {
 
 // Fails a session and frees its keys, or says why not. This reaches a node even if it's down.
 pub fn Cluster.cancel(edit self, id: SessionId) -> Refusal? {
+  spec was = record_of(old @nodes, id)
+  spec was_pending = any node in old @nodes { node.replica.joined.has(id) }
+  claim if succeeds {
+    (result is none)
+      == (was is some(known)
+        and (known.outcome is none or (known.outcome is some(:failed(_)) and was_pending)))
+  }
+
+  claim if succeeds and result is not none { identical(self, old self) }
+  claim if succeeds and result is none {
+    is_closed(@nodes, id)
+      and record_of(@nodes, id)?.outcome == (was?.outcome else :failed(:cancelled))
+  }
+
+  claim changes_only(old @nodes, @nodes, id)
+
   record = @nodes[id.coordinator].history.get(id) else return :not_started
   if record.outcome is not none and @pending_owners(id, record).is_empty() { return :over }
 
@@ -123,17 +177,30 @@ pub fn Cluster.cancel(edit self, id: SessionId) -> Refusal? {
   if record.outcome is some(:committed(_)) { return :committed }
 
   @nodes[id.coordinator].cancel(@now, id)
+  proof step_is_sound(@ring, old @nodes, @nodes, id.coordinator)
+  proof step_misses_nothing(@ring, old @nodes, @nodes, id.coordinator, @writes, @now)
 
   // An owner that hasn't joined is told too, so that a late request can't make it join.
-  for owner in @ring.owners(record.range.from) { @abort_on(owner, id) }
-
+  @abort_on(@ring.owners(record.range.from), id)
   none
 }
 
-// Hands an owner the news that a session has failed, without using the network.
-fn Cluster.abort_on(edit self, owner: NodeId, id: SessionId) {
-  @nodes[owner].receive(@now, id.coordinator, :abort(id))
-  @audit.observe(owner, @nodes[owner].replica.store.segments)
+// Hands these owners the news that a session has failed, without using the network.
+fn Cluster.abort_on(edit self, owners: [NodeId], id: SessionId) {
+  proved require is_true(@nodes, :failed(id))
+  claim if succeeds { have_closed(@nodes, owners, id) }
+  claim changes_only(old @nodes, @nodes, id) and record_of(@nodes, id) == record_of(old @nodes, id)
+
+  for at, owner in owners {
+    invariant have_closed(@nodes, owners[..at], id)
+    invariant changes_only(old @nodes, @nodes, id)
+
+    spec before = @nodes
+    @nodes[owner].receive(@now, id.coordinator, :abort(id))
+    proof step_is_sound(@ring, before, @nodes, owner)
+    proof step_misses_nothing(@ring, before, @nodes, owner, @writes, @now)
+    @audit.observe(owner, @nodes[owner].replica.store.segments)
+  }
 }
 
 pub fn Cluster.start_purge(edit self, id: NodeId) {

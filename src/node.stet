@@ -8,7 +8,9 @@ import ./fact { Fact, any_states, reply_states, request_states, states }
 import ./merging
 import ./message { Envelope, Message }
 import ./purge { Poll }
-import ./replica { Replica, is_same_on_disk, joins_nothing, joins_with_everything, moves_forward }
+import ./replica {
+  Replica, gives_back_only, is_same_on_disk, joins_nothing, joins_with_everything, moves_forward,
+}
 import ./ring { KeyRange, Ring }
 import ./schedule { Rounds, Schedule }
 import ./segment {
@@ -249,6 +251,12 @@ pub fn Node.receive(edit self, now: Int, from: NodeId, take message: Message) {
     takes_only_approved(old self, self, from, arc, markers)
   }
 
+  claim if old message is :abort(id) {
+    @replica.closed.has(id)
+      and gives_back_only(old @replica, @replica, id)
+      and identical(@history, old @history)
+  }
+
   claim every fact: Fact {
     if @replica.has_heard(fact) {
       (old @replica).has_heard(fact)
@@ -374,6 +382,13 @@ pub fn Node.restart(edit self, now: Int) {
 
 // Fails a session of this node's, unless it has an outcome already. The caller tells the owners.
 pub fn Node.cancel(edit self, now: Int, id: SessionId) {
+  claim @outcome(id) == ((old self).outcome(id) else :failed(:cancelled))
+  claim every other: SessionId {
+    other == id or @history.get(other) == (old @history).get(other)
+  }
+
+  claim identical(@replica, old @replica)
+
   if @history[id].outcome is none { @save_outcome(now, id, :failed(:cancelled)) }
 }
 

@@ -378,6 +378,7 @@ fn Replica.promote(edit self, session: SessionId) {
 pub fn Replica.abort(edit self, session: SessionId) {
   proved require @has_heard(:failed(session))
   claim @closed.has(session)
+  claim gives_back_only(old self, self, session)
   claim every label: Label, entry: Entry {
     if holds(old @store.segments, label, entry) {
       holds(@store.segments, label, entry) or holds(@store.segments, :unrepaired, entry)

@@ -89,6 +89,28 @@ pub spec fn joins_with_everything(before: Replica, after: Replica) -> Bool {
   }
 }
 
+// Every entry is still there and none is new. Only this session's can have a new label, which is
+// unrepaired, and no other session has been joined or left.
+pub spec fn gives_back_only(before: Replica, after: Replica, session: SessionId) -> Bool {
+  opaque
+  after.buffer == before.buffer
+    and (every other: SessionId {
+      other == session or after.joined.get(other) == before.joined.get(other)
+    })
+    and (every label: Label, entry: Entry {
+      if holds(before.store.segments, label, entry) {
+        holds(after.store.segments, label, entry)
+          or (label == :pending(session) and holds(after.store.segments, :unrepaired, entry))
+      }
+    })
+    and every label: Label, entry: Entry {
+      if holds(after.store.segments, label, entry) {
+        holds(before.store.segments, label, entry)
+          or (label == :unrepaired and holds(before.store.segments, :pending(session), entry))
+      }
+    }
+}
+
 pub spec fn is_same_on_disk(a: Replica, b: Replica) -> Bool {
   identical(a.store, b.store)
     and identical(a.joined, b.joined)

@@ -1,6 +1,6 @@
 // The rules that span nodes. Each is proved of every Cluster, so it holds after any commands and
 // crashes, whichever messages were lost, repeated or late. src/safety.stet has the argument.
-import ./cluster { Cluster }
+import ./cluster { Cluster, is_closed }
 import ./coverage { Accepted, a_commit_spreads_the_write }
 import ./entry { Entry, NodeId, Version }
 import ./safety { is_true, owners_agree }
@@ -147,5 +147,15 @@ pub proof fn an_arc_is_as_repaired_as_it_says(
     a_commit_spreads_the_write(
       cluster.ring, cluster.nodes, cluster.writes, cluster.now, write, id, owner,
     )
+  }
+}
+
+// Rule 11: a cancel that isn't refused closes its session, and every step keeps it closed. So from
+// then on, no node is in that session or has anything pending for it.
+pub proof fn a_closed_session_is_pending_nowhere(cluster: Cluster, id: SessionId, node: NodeId) {
+  require is_closed(cluster.nodes, id), node < cluster.nodes.size
+  claim not cluster.nodes[node].replica.joined.has(id)
+  claim every entry: Entry {
+    not holds(cluster.nodes[node].replica.store.segments, :pending(id), entry)
   }
 }
