@@ -174,6 +174,7 @@ once its faults heal, that a purge takes every marker that can go, retries and t
 audit notices a breach and the command then exits with 1, that the ring's pieces cover a range, the
 reports, and reading scripts. So are a schedule's timing, that it alone empties the backlog and
 purges every marker (rule 9), the 50 ticks, and that a node with no repaired markers does no extra
-merging or polling. So are which reason a refused cancel gives, that a cancel takes no time and sends
-no messages, and that a new repair can start in the same tick. The tests crash each node at each tick
-of a session, replay old messages, and run random faults against a plain map of the writes.
+merging or polling. So are which reason a refused cancel gives, that a cancel takes no time and
+sends no messages, and that a new repair can start in the same tick. The tests crash each node at
+each tick of a session, replay old messages, and run random faults against a plain map of the
+writes.
