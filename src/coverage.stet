@@ -145,6 +145,8 @@ pub proof fn step_misses_nothing(
   } by {
     writer = write.entry.stamp.writer
     only_joining_takes_part(ring, before, after, stepper, writer, id)
+
+    // No step takes an offer back.
     prove if was_offered(before, id, write.entry) { was_offered(after, id, write.entry) }
     if after[writer].replica.joined.get(id) is some(range)
         and range.has(write.entry.key)
