@@ -112,31 +112,36 @@ src/node.stet has the rules that a node follows, src/schedule.stet says which pi
 src/cluster.stet is the simulator.
 
 ## What's proved, and what isn't
-The rules' numbers are those in NOTES.md.
+The rules' numbers are those in NOTES.md. An entry is a stored value or deletion marker.
+
+**"Later" and "older" go by a write's stamp, and not by when it was made.** Once `skew` has been
+used, a write can lose to a value or a deletion that was made before it, even on a node that was
+never skewed. No proof or check counts that as a lost write.
 
 These are **proved of the whole cluster** (src/rules.stet), for any number of nodes, after any
 commands and crashes, with or without a schedule (rule 8), and whichever messages are lost, repeated
 or late:
 - If a node has labeled an entry repaired, every owner has had that very entry on disk (rule 1).
-- An accepted write is on its writer's disk. Whatever has been on a disk is still there, unless a
-  later write has replaced it or a deletion that every owner has repaired covers it (rule 3).
+- A write is saved on its writer's disk when it's accepted. An entry stays on a disk until a later
+  write or deletion replaces it, or every owner has repaired a deletion that covers it (rule 3).
 - When a marker is purged, every owner has repaired it, and none has an older value on disk or in
   its buffer (rule 4). None ever gets one again, or answers a read with one (rule 5).
-- Once a node has repaired a write, neither that nor an older write to its key is ever in the node's
-  backlog again, or among the versions that a session it's in settles on (rule 6).
+- Once a node has repaired a write, no session brings it that write again, or an older one to the
+  same key. Neither ever returns to the node's backlog (rule 6).
 - Every write to an arc that was accepted by its `repaired as of` tick has been on every owner's
   disk, or a later write or deletion of its key has (rule 7, by the argument in src/coverage.stet).
 - A cancel works exactly when its session is undecided, or has failed and is still pending on a node.
-  The session has then failed as cancelled, or for its first reason. Any other changes nothing.
+  An undecided session fails as cancelled, and a failed one keeps its reason. A refused cancel
+  changes nothing.
 - After a cancel that works, no node is ever in that session again, or has anything pending for it
   (rule 11).
 - A cancel keeps every entry, on disk or buffered. It relabels only its own session's pending data,
   as unrepaired, and changes no other session's outcome or pending data (rule 12).
 - Two stored entries with the same stamp are the same write, so comparing stamps is enough.
 
-They rest on one more: whatever a message promises is still true when it arrives. A refusal, such as
-an objection to a purge, promises nothing. src/fact.stet has what each message promises, and
-src/safety.stet has the argument.
+They follow from one more rule, which is proved too: whatever a message promises is still true when
+it arrives. A refusal, such as an objection to a purge, promises nothing. src/fact.stet has what
+each message promises, and src/safety.stet has the argument.
 
 These are **proved of one node**:
 - Segments are sorted. A merge is refused if its segments' labels differ, gives no entry a new
@@ -147,19 +152,20 @@ These are **proved of one node**:
 - An owner confirms a delivery only when all of it is on disk. A commit is saved only when every
   owner has confirmed, and nothing but a commit labels data repaired. An owner that's told that a
   session failed keeps every entry.
-- A saved outcome never changes (rule 10), and a restart fails the sessions that have none. A crash
-  keeps the segments, the outcomes, the joined and closed sessions, the rounds, the clock and the
-  fence. It loses the buffer, the running sessions and the polls.
+- A session's saved outcome never changes (rule 10). A coordinator that restarts fails its undecided
+  sessions.
+- A crash keeps all that's on disk: the segments, the outcomes, which sessions the node has joined
+  or left, the schedule's rounds, its clock, and the time up to which it refuses late copies. It
+  loses the buffered copies, and its progress in the sessions and polls that it was running.
 - A new write is the newest that its node has for the key, and its stamp isn't behind that node's
   clock.
 - A node purges only repaired markers that its poll asked about and that every owner allowed. An
-  owner allows one exactly when it has neither an older value on disk nor the marker still waiting
-  for repair.
+  owner objects exactly when it has an older value on disk, or still has that marker to repair.
 
 **Where the proofs stop.** They take a node's step to be atomic, with its changes on disk before its
 messages leave. No disk is damaged and no message is forged. They cover the steps that return, and
 don't say that none panics or that a session or a poll ever finishes. They end at the cluster, so
-they don't cover reading a script, carrying out its commands or printing.
+they don't cover reading a script, passing its commands to the cluster, or what the reports say.
 
 These are **checked at run time**:
 - After every step of every run, src/audit.stet looks for a breach of rules 1 to 5, on the disks and
@@ -169,12 +175,18 @@ These are **checked at run time**:
 - A node panics if a scheduled piece starts before it's due, or ends before it started. The proof of
   rule 7 relies on those checks.
 
-These are **only tested**: that no node panics, that the cluster converges on the winning writes
-once its faults heal, that a purge takes every marker that can go, retries and time limits, that the
-audit notices a breach and the command then exits with 1, that the ring's pieces cover a range, the
-reports, and reading scripts. So are a schedule's timing, that it alone empties the backlog and
-purges every marker (rule 9), the 50 ticks, and that a node with no repaired markers does no extra
-merging or polling. So are which reason a refused cancel gives, that a cancel takes no time and
-sends no messages, and that a new repair can start in the same tick. The tests crash each node at
-each tick of a session, replay old messages, and run random faults against a plain map of the
-writes.
+These are **only tested**:
+- No node panics, and once the faults heal, every owner ends up with the winning writes.
+- Requests are retried, time limits are kept, and a purge takes every marker that can go.
+- Scripts are read correctly, and a repair of several arcs covers all its keys.
+- The reports are right, including the backlog and which markers can be purged.
+- The audit notices a breach, and the command then exits with 1.
+- A schedule starts and retries its pieces on time. Once writes stop and faults heal, it alone
+  empties the backlog and purges every marker (rule 9). On a healthy cluster, a marker that every
+  owner has repaired goes within 50 ticks. A node with no repaired markers does no extra merging or
+  polling.
+- A refused cancel gives the right reason. A cancel takes no time and sends no messages, and a new
+  repair can start in the same tick.
+
+The tests crash each node at each tick of a session, replay old messages, and run random faults
+against a plain map of the writes.
