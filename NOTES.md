@@ -25,6 +25,8 @@
 11. After a cancel that isn't refused, no owner ever has anything pending for that session again,
     however late its messages arrive and whichever nodes restart.
 12. A cancel loses no write, and leaves every other session's outcome and pending data as they were.
+13. A write is warned of exactly when it loses to one that was accepted before it. A script without
+    `skew` never prints a warning.
 
 ## Other rules
 - Disks are simulated, so no data outlasts the command, and each run starts with an empty cluster.

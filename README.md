@@ -57,6 +57,18 @@ Every tick is simulated, so billions of them take minutes. `--heal` waits out th
 | `sessions all` | Lists every session. Of the scheduled ones, `sessions` lists only each arc's latest and any still pending on an owner |
 | `segments` | Lists every segment |
 
+## Writes that lose
+Of two writes to a key, the one with the later stamp wins, and between equal times the higher node's.
+Once `skew` has been used, that may be the one that was made first, even on nodes that were never
+skewed, since a node's clock moves past the stamps that it sees. So if a `put` or a `delete` is
+accepted while any owner's disk has a value or a marker for its key with a later stamp, it prints:
+
+    Warning: the write to key 25 on n3 loses to an earlier one with a later stamp
+
+That names the node that accepted the new write. Owners that are down or isolated count too. A range
+prints a line for each such key, in order among any refusals, and a refused write gets no warning.
+The write is still stored and copied, and the exit code stays 0.
+
 ## Schedules
 Each arc's first owner repairs it in rounds, one session at a time, in pieces of `size` keys or else
 whole. The first round is due TICKS after the command. A round's time is when its first committed
@@ -116,7 +128,7 @@ The rules' numbers are those in NOTES.md. An entry is a stored value or deletion
 
 **"Later" and "older" go by a write's stamp, and not by when it was made.** Once `skew` has been
 used, a write can lose to a value or a deletion that was made before it, even on a node that was
-never skewed. No proof or check counts that as a lost write.
+never skewed. That's warned of, and no proof or check counts it as a lost write.
 
 These are **proved of the whole cluster** (src/rules.stet), for any number of nodes, after any
 commands and crashes, with or without a schedule (rule 8), and whichever messages are lost, repeated

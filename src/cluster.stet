@@ -131,6 +131,12 @@ pub fn Cluster.write(edit self, id: NodeId, key: Key, take value: Text?) -> Entr
   entry
 }
 
+// Whether any owner's disk has a later stamp for this write's key. This reads every owner's, even
+// one that's down or isolated.
+pub fn Cluster.is_beaten(self, entry: Entry) -> Bool {
+  @ring.owners(entry.key).any(owner => @nodes[owner].replica.store.has_later(entry))
+}
+
 pub fn Cluster.start_repair(edit self, id: NodeId, range: KeyRange) {
   require not @down.has(id)
 

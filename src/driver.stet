@@ -1,6 +1,6 @@
 // Carries out a script's commands on a cluster.
 import ./cluster { Cluster, Refusal }
-import ./entry { NodeId }
+import ./entry { Key, NodeId }
 import ./report
 import ./ring { KeyRange }
 import ./script { Command }
@@ -12,7 +12,10 @@ pub fn perform(edit cluster: Cluster, command: Command) -> Text {
   match command {
     :write(keys, value, on) => for piece in cluster.ring.split(keys) {
       owner = choose_owner(cluster, piece, on, edit output) else continue
-      for key in piece.from..piece.to { _ = cluster.write(owner, key, value) }
+      for key in piece.from..piece.to {
+        entry = cluster.write(owner, key, value)
+        if cluster.is_beaten(entry) { output.add(warning_text(key, owner)) }
+      }
     }
     :get(keys) => for key in keys.from..keys.to { output.add(report.read(cluster, key)) }
     :repair(keys, on) => for piece in cluster.ring.split(keys else cluster.ring.all_keys()) {
@@ -48,6 +51,10 @@ pub fn perform(edit cluster: Cluster, command: Command) -> Text {
   }
 
   output
+}
+
+fn warning_text(key: Key, writer: NodeId) -> Text {
+  "Warning: the write to key {key} on n{writer} loses to an earlier one with a later stamp\n"
 }
 
 fn refusal_text(session: Str, refusal: Refusal) -> Text {

@@ -1,6 +1,5 @@
 // What an operator is told of each write, against a plain map of every key's latest stamp.
 import random
-import ./entry { Key }
 import ./network { Faults }
 import ./ring { Ring }
 import ./schedule { Schedule }
