@@ -56,7 +56,7 @@ pub fn Audit.observe_buffer(edit self, node: NodeId, buffer: [Entry]) fails Viol
 pub fn Audit.observe(edit self, node: NodeId, segments: [Segment]) fails Violation {
   (removed, added) = @record(node, segments) else return
   for segment in added {
-    for entry in segment.run.entries { @check_arrival(node, segment.label, entry) }
+    for entry in segment.run.entries() { @check_arrival(node, segment.label, entry) }
   }
 
   still_repaired = added.filter(segment => segment.label == :repaired)
@@ -64,7 +64,7 @@ pub fn Audit.observe(edit self, node: NodeId, segments: [Segment]) fails Violati
   // An entry that stays has nearly always moved to a new segment, and there may be thousands of
   // others, so the new ones are searched first.
   for segment in removed {
-    for entry in segment.run.entries {
+    for entry in segment.run.entries() {
       if segment.label == :repaired {
         if not has_exactly(still_repaired, entry) { @check_purge(node, entry) }
       } else if not has_as_new(added, entry) and not has_as_new(segments, entry) {
@@ -79,7 +79,7 @@ pub fn Audit.observe_merge(edit self, node: NodeId, segments: [Segment]) fails V
   (inputs, outputs) = @record(node, segments) else return
   for input in inputs {
     alike = outputs.filter(output => output.label == input.label)
-    for entry in input.run.entries {
+    for entry in input.run.entries() {
       if has_as_new(alike, entry) { continue }
       fail Violation {
         breach: if has_as_new(outputs, entry) { :mixed_labels } else { :lost },
@@ -91,7 +91,7 @@ pub fn Audit.observe_merge(edit self, node: NodeId, segments: [Segment]) fails V
 
   for output in outputs {
     alike = inputs.filter(input => input.label == output.label)
-    for entry in output.run.entries {
+    for entry in output.run.entries() {
       if not has_exactly(alike, entry) {
         fail Violation { breach: :mixed_labels, node, key: entry.key }
       }

@@ -5,7 +5,7 @@ import ./samples { marker, value }
 fn new_audit() -> Audit { Audit(Ring { nodes: 2, owners_per_key: 2, keys: 10 }) }
 
 fn made(id: Int, label: Label, entries: [Entry]) -> Segment {
-  Segment { id, label, run: Frozen.of(Run.of(entries)) }
+  Segment { id, label, run: Run.of(entries) }
 }
 
 test "data may be repaired only after every owner has had that very write" {

@@ -51,7 +51,7 @@ fn Trial.expect_recovery(edit self) {
   for id, node in @cluster.nodes {
     live =
       @winners.values().filter(entry => entry.value is not none and ring.owners(entry.key).has(id))
-    expect node.replica.store.segments.flat_map(segment => segment.run.entries)
+    expect node.replica.store.segments.flat_map(segment => segment.run.entries())
       == live.sorted_by(entry => entry.key)
   }
 
@@ -227,7 +227,8 @@ test "whatever fails, an arc is as repaired as it says, and the schedule alone f
   for node in trial.cluster.nodes {
     expect node.replica.buffer.is_empty()
     for segment in node.replica.store.segments {
-      expect segment.label == :repaired and not segment.run.entries.any(entry => entry.is_marker())
+      expect segment.label == :repaired
+        and not segment.run.entries().any(entry => entry.is_marker())
     }
   }
 }
@@ -263,7 +264,7 @@ test "within 50 ticks of healing, any schedule has purged what every owner had r
     due = repaired_everywhere(trial.cluster)
     trial.cluster.wait(50)
     for node in trial.cluster.nodes {
-      entries = node.replica.store.segments.flat_map(segment => segment.run.entries)
+      entries = node.replica.store.segments.flat_map(segment => segment.run.entries())
       expect entries.filter(entry => due.has(entry.version())) == []
     }
   }
@@ -328,7 +329,7 @@ test "a commit can't be cancelled, whether or not any owner has heard of it" {
 
 fn labeled_entries(node: Node) -> List<(Label, Entry)> {
   node.replica.store.segments.flat_map(
-    segment => segment.run.entries.map(entry => (segment.label, entry))
+    segment => segment.run.entries().map(entry => (segment.label, entry))
   )
 }
 

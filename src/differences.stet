@@ -10,12 +10,12 @@ pub spec fn is_newer(version: Version, than: Versions) -> Bool {
 }
 
 pub fn versions_of(run: Run) -> Versions {
-  claim every entry in run.entries { result.get(entry.key) == entry.stamp }
+  claim every entry in run.entries() { result.get(entry.key) == entry.stamp }
   claim every key, stamp in result {
-    run.entries.any(entry => entry.key == key and entry.stamp == stamp)
+    run.entries().any(entry => entry.key == key and entry.stamp == stamp)
   }
 
-  Map.of(run.entries, entry => (entry.key, entry.stamp))
+  Map.of(run.entries(), entry => (entry.key, entry.stamp))
 }
 
 // Adds an owner's offer to the newest versions so far.

@@ -10,7 +10,7 @@ pub fn choose(segments: [Segment]) -> List<SegmentId>? {
 
   var groups = Map<(Label, Int), List<SegmentId>>()
   for segment in segments {
-    groups.get_or_insert((segment.label, tier(segment.run.entries.size)), []).push(segment.id)
+    groups.get_or_insert((segment.label, tier(segment.run.size)), []).push(segment.id)
   }
 
   largest = try groups.values().max_by(group => group.size)
@@ -29,10 +29,10 @@ pub fn choose_all(segments: [Segment]) -> List<List<SegmentId>> {
 pub fn choose_for_purge(segments: [Segment]) -> List<SegmentId>? {
   var inputs = Set<SegmentId>()
   for holder in segments {
-    if holder.label != :repaired or holder.run.markers.is_empty() { continue }
+    if holder.label != :repaired or holder.run.markers().is_empty() { continue }
     for other in segments {
       if other.label != :repaired or other.id == holder.id { continue }
-      if holder.run.markers.any(marker => other.run.get(marker.key) is not none) {
+      if holder.run.markers().any(marker => other.run.get(marker.key) is not none) {
         inputs.extend([holder.id, other.id])
       }
     }

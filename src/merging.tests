@@ -5,7 +5,7 @@ import ./samples { marker, value }
 fn segments_of(shapes: [(Label, Size)]) -> List<Segment> {
   List.filled_by(shapes.size, id => {
     (label, size) = shapes[id]
-    Segment { id, label, run: Frozen.of(Run.of(List.filled_by(size, key => value(key, 1)))) }
+    Segment { id, label, run: Run.of(List.filled_by(size, key => value(key, 1))) }
   })
 }
 
@@ -28,7 +28,7 @@ test "a purge merges only the repaired segments that share a marker's key" {
   var segments = segments_of([(:repaired, 2), (:repaired, 5), (:unrepaired, 5)])
   expect choose_for_purge(segments) is none
 
-  segments.push(Segment { id: 3, label: :unrepaired, run: Frozen.of(Run.of([marker(3, 2)])) })
+  segments.push(Segment { id: 3, label: :unrepaired, run: Run.of([marker(3, 2)]) })
   expect choose_for_purge(segments) is none
 
   segments[3].label = :repaired

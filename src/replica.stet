@@ -317,7 +317,7 @@ pub fn Replica.commit(edit self, session: SessionId) {
 
   // From here on, no copy that one of the session's markers covers is accepted.
   claim if (old @joined).has(session) {
-    every entry in (old @store).pending(session).entries {
+    every entry in (old @store).pending(session).entries() {
       if entry.is_marker() { entry.stamp.time <= @fence }
     }
   }
@@ -325,7 +325,7 @@ pub fn Replica.commit(edit self, session: SessionId) {
   claim loses_nothing(old @store.segments, @store.segments)
 
   if not @joined.has(session) { return @closed.add(session) }
-  @fence = latest_time(@fence, @store.pending(session).entries.filter(entry => entry.is_marker()))
+  @fence = latest_time(@fence, @store.pending(session).entries().filter(entry => entry.is_marker()))
 
   // Buffered copies got in ahead of the fence, so promotion has to see them.
   @flush()
@@ -335,7 +335,7 @@ pub fn Replica.commit(edit self, session: SessionId) {
 fn Replica.promote(edit self, session: SessionId) {
   proved require @has_heard(:committed(session)), @joined.has(session), @buffer.is_empty()
   proved require if @store.pending(session) returns pending {
-    every entry in pending.entries {
+    every entry in pending.entries() {
       if entry.is_marker() { entry.stamp.time <= @fence }
     }
   }
@@ -345,14 +345,14 @@ fn Replica.promote(edit self, session: SessionId) {
 
   @store.promote(session)
   spec agreed = (old @store).pending(session)
-  prove every entry in agreed.entries { (old @store).was_newest(session, entry) }
-  prove every entry in agreed.entries {
+  prove every entry in agreed.entries() { (old @store).was_newest(session, entry) }
+  prove every entry in agreed.entries() {
     every other, range in @joined { range.has(entry.key) == (other == session) }
   }
 
   prove every entry: Entry {
     @store.has_held(:repaired, entry)
-      == ((old @store).has_held(:repaired, entry) or agreed.entries.has(entry))
+      == ((old @store).has_held(:repaired, entry) or agreed.has(entry))
   }
 
   prove every other: SessionId, entry: Entry {

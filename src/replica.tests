@@ -34,7 +34,7 @@ test "joining again doesn't take in later writes" {
   expect replica.join(first, low_keys)
   _ = replica.write(2, 2, "later")
   expect replica.join(first, low_keys)
-  expect replica.store.pending(first).entries == [value(1, 1)]
+  expect replica.store.pending(first).entries() == [value(1, 1)]
 }
 
 test "a late message doesn't reopen a session" {
@@ -52,5 +52,5 @@ test "a value that a repaired marker covers is dropped, whenever its copy arrive
   replica.commit(first)
   replica.accept_copy(value(1, 4))
   replica.flush()
-  expect replica.store.segments.flat_map(segment => segment.run.entries) == [marker(1, 5)]
+  expect replica.store.segments.flat_map(segment => segment.run.entries()) == [marker(1, 5)]
 }

@@ -101,7 +101,7 @@ fn keys_in(segments: [Segment], is_counted: fn(Label) -> Bool) -> Set<Key> {
   var keys = Set<Key>()
   for segment in segments {
     if not is_counted(segment.label) { continue }
-    for entry in segment.run.entries { keys.add(entry.key) }
+    for entry in segment.run.entries() { keys.add(entry.key) }
   }
 
   keys
@@ -123,7 +123,7 @@ pub fn markers(cluster: Cluster) -> Text {
   var sightings = Map<Version, Sighting>()
   for id, node in cluster.nodes {
     for segment in node.replica.store.segments {
-      for entry in segment.run.entries {
+      for entry in segment.run.entries() {
         if not entry.is_marker() { continue }
         edit sighting = sightings.get_or_insert(entry.version(), Sighting {})
         sighting.holders.push_unique(id)
@@ -176,15 +176,14 @@ pub fn segments(cluster: Cluster) -> Text {
   var rows = List<List<Text>>()
   for id, node in cluster.nodes {
     for segment in node.replica.store.segments {
-      entries = segment.run.entries
       label: Text = if segment.label is :pending(session) {
         "pending {session}"
       } else {
         "{segment.label}"
       }
 
-      keys = "{entries[0].key}..{entries[entries.size - 1].key + 1}"
-      rows.push(["n{id}", "{segment.id}", label, keys, "{entries.size}"])
+      keys = "{segment.run.first}..{segment.run.last + 1}"
+      rows.push(["n{id}", "{segment.id}", label, keys, "{segment.run.size}"])
     }
   }
 

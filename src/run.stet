@@ -1,22 +1,110 @@
 // A sorted run of entries, which is what a segment contains. Nothing can change one once it's made.
+//
+// A run is a tree of small leaves, and a copy shares all of it.
 import ./entry { Entry, Key, Version }
 
+const leaf_capacity = 32
+
+type Body = leaf(List<Entry>) | fork(low: Run, high: Run)
+
 pub type Run {
-  pub readonly entries: List<Entry>,
-  // The deletion markers among them, so that a node can look for those without reading all its
-  // data.
-  pub readonly markers: List<Version>,
+  pub readonly size: Size,
+  // Its lowest and highest keys, unless it's empty.
+  pub readonly first: Key,
+  pub readonly last: Key,
+  // This lets a node look for deletion markers without reading all its data.
+  has_markers: Bool,
+  body: Frozen<Body>,
 }
   // The entries are in order of key, with one for each key.
-  claim every j in 0..@entries.size {
-    every i in 0..j { @entries[i].key < @entries[j].key }
+  claim match @body {
+    :leaf(entries) => is_in_order(entries)
+    :fork(low, high) => low.last < high.first
   }
-  claim every marker: Version { @markers.has(marker) == @entries.has(marker.marker()) }
+  claim every entry: Entry {
+    if @has(entry) {
+      @size > 0 and @first <= entry.key <= @last and (@has_markers or not entry.is_marker())
+    }
+  }
+
+pub spec fn Run.has(self, entry: Entry) -> Bool {
+  match @body {
+    :leaf(entries) => entries.has(entry)
+    :fork(low, high) => low.has(entry) or high.has(entry)
+  }
+}
+
+spec fn is_in_order(entries: [Entry]) -> Bool {
+  every j in 0..entries.size {
+    every i in 0..j { entries[i].key < entries[j].key }
+  }
+}
 
 // Keeps the newest entry for each key.
 pub fn Run.of(entries: [Entry]) -> Run {
-  claim every kept in result.entries { entries.has(kept) }
-  claim every given in entries { result.entries.any(kept => kept.covers(given)) }
+  claim every kept: Entry {
+    if result.has(kept) { entries.has(kept) }
+  }
+
+  claim every given in entries { result.covers(given) }
+
+  tree(newest_in_order(entries))
+}
+
+pub fn Run.is_empty(self) -> Bool { @size == 0 }
+
+pub fn Run.entries(self) -> List<Entry> {
+  claim is_in_order(result) and every entry: Entry { result.has(entry) == @has(entry) }
+
+  match @body {
+    :leaf(entries) => entries
+    :fork(low, high) => low.entries() + high.entries()
+  }
+}
+
+pub fn Run.markers(self) -> List<Version> {
+  claim every marker: Version { result.has(marker) == @has(marker.marker()) }
+
+  if not @has_markers { return [] }
+  match @body {
+    :leaf(entries) => entries.filter(entry => entry.is_marker()).map(entry => entry.version())
+    :fork(low, high) => low.markers() + high.markers()
+  }
+}
+
+pub fn Run.get(self, key: Key) -> read Entry? {
+  claim if result is some(found) { found.key == key and @has(found) }
+  claim every entry: Entry {
+    if @has(entry) and entry.key == key { result == entry }
+  }
+
+  if key < @first or key > @last { return none }
+  match @body {
+    :leaf(entries) => {
+      found = try entries.get(entries.partition_point(entry => entry.key < key))
+      if found.key == key { found } else { none }
+    }
+    :fork(low, high) => if key <= low.last { low.get(key) } else { high.get(key) }
+  }
+}
+
+// Whether the run has this write, or a later one to the same key.
+pub fn Run.covers(self, entry: Entry) -> Bool {
+  claim result == any own: Entry { @has(own) and own.covers(entry) }
+
+  @get(entry.key) is some(own) and own.covers(entry)
+}
+
+pub fn Run.without(self, is_removed: fn(Entry) -> Bool) -> Run {
+  claim every entry: Entry { result.has(entry) == (@has(entry) and not is_removed(entry)) }
+
+  tree(@entries().filter(entry => not is_removed(entry)))
+}
+
+fn newest_in_order(entries: [Entry]) -> List<Entry> {
+  claim is_in_order(result)
+  claim every kept in result { entries.has(kept) }
+  claim every given in entries { result.any(kept => kept.covers(given)) }
 
   ordered = entries.sorted_by(entry => entry.key)
   var newest = List<Entry>()
@@ -32,35 +120,50 @@ pub fn Run.of(entries: [Entry]) -> Run {
     }
   }
 
-  Run { markers: markers_in(newest), entries: newest }
+  newest
 }
 
-pub fn Run.get(self, key: Key) -> read Entry? {
-  claim if result is some(found) { found.key == key and @entries.has(found) }
-  claim every entry in @entries {
-    if entry.key == key { result == entry }
+fn tree(entries: [Entry]) -> Run {
+  proved require is_in_order(entries)
+  claim every entry: Entry { result.has(entry) == entries.has(entry) }
+
+  if entries.size <= leaf_capacity { return leaf(entries) }
+  middle = fork_key(entries[0].key, entries[entries.size - 1].key)
+  at = entries.partition_point(entry => entry.key < middle)
+  join(tree(entries[..at]), tree(entries[at..]))
+}
+
+// Where the keys from `first` to `last` divide: at the one after `first` that's roundest in binary.
+// So a tree needs no balancing, and any two runs fork at the same keys.
+fn fork_key(first: Key, last: Key) -> Key {
+  require first < last
+
+  low_bits = (first ^ last).bit_width() - 1
+  (last >> low_bits) << low_bits
+}
+
+fn leaf(take entries: List<Entry>) -> Run {
+  proved require is_in_order(entries)
+  claim every entry: Entry { result.has(entry) == (old entries).has(entry) }
+
+  Run {
+    size: entries.size,
+    first: entries.first()?.key else 0,
+    last: entries.last()?.key else 0,
+    has_markers: entries.any(entry => entry.is_marker()),
+    body: Frozen.of(Body.leaf(entries)),
   }
-
-  found = try @entries.get(@entries.partition_point(entry => entry.key < key))
-  if found.key == key { found } else { none }
 }
 
-// Whether the run has this write, or a later one to the same key.
-pub fn Run.covers(self, entry: Entry) -> Bool {
-  claim result == @entries.any(own => own.covers(entry))
+fn join(low: Run, high: Run) -> Run {
+  require low.last < high.first
+  claim every entry: Entry { result.has(entry) == (low.has(entry) or high.has(entry)) }
 
-  @get(entry.key) is some(own) and own.covers(entry)
-}
-
-pub fn Run.without(self, is_removed: fn(Entry) -> Bool) -> Run {
-  claim result.entries == @entries.filter(entry => not is_removed(entry))
-
-  entries = @entries.filter(entry => not is_removed(entry))
-  Run { markers: markers_in(entries), entries }
-}
-
-fn markers_in(entries: [Entry]) -> List<Version> {
-  claim every marker: Version { result.has(marker) == entries.has(marker.marker()) }
-
-  entries.filter(entry => entry.is_marker()).map(entry => entry.version())
+  Run {
+    size: low.size + high.size,
+    first: low.first,
+    last: high.last,
+    has_markers: low.has_markers or high.has_markers,
+    body: Frozen.of(Body.fork(low, high)),
+  }
 }

@@ -1,28 +1,61 @@
+import random
 import ./entry { Stamp }
 import ./samples { marker, value }
 
 test "a run is sorted, and keeps the newest entry for each key" {
   run = Run.of([value(7, 1), marker(2, 5), value(7, 3), value(2, 4), value(7, 2)])
-  expect run.entries == [marker(2, 5), value(7, 3)]
+  expect run.entries() == [marker(2, 5), value(7, 3)]
   expect run.get(7) == value(7, 3)
   expect run.get(each(0, 3, 8)) is none
 }
 
 test "the writer breaks a tie between equal times" {
   rival = Entry { key: 1, stamp: Stamp { time: 4, writer: 2 }, value: none }
-  expect Run.of([rival, value(1, 4)]).entries == [rival]
-  expect Run.of([value(1, 4), rival]).entries == [rival]
+  expect Run.of([rival, value(1, 4)]).entries() == [rival]
+  expect Run.of([value(1, 4), rival]).entries() == [rival]
 }
 
 test "a run covers its own writes and earlier ones" {
   run = Run.of([marker(2, 5)])
   expect run.covers(marker(2, 5)) and run.covers(value(2, 4))
   expect not run.covers(value(2, 6)) and not run.covers(value(3, 1))
-  expect run.without(entry => entry.is_marker()).entries.is_empty()
+  expect run.without(entry => entry.is_marker()).entries().is_empty()
 }
 
 test "a run lists just the markers that it keeps" {
   run = Run.of([marker(7, 1), value(7, 2), marker(4, 3), marker(2, 5)])
-  expect run.markers == [marker(2, 5).version(), marker(4, 3).version()]
-  expect run.without(entry => entry.key == 2).markers == [marker(4, 3).version()]
+  expect run.markers() == [marker(2, 5).version(), marker(4, 3).version()]
+  expect run.without(entry => entry.key == 2).markers() == [marker(4, 3).version()]
+}
+
+// Enough entries for many leaves, with keys that are dense, sparse or as large as a key can be.
+fn random_entries(edit rng: random.Rng) -> List<Entry> {
+  (lowest, spread) =
+    [(0, 40), (0, 300), (1000, 100_000), (Int.max_value() - 300, 300)][rng.below(4)]
+  List.filled_by(rng.below(200), _ => {
+    (key, time) = (lowest + rng.between(0, spread), rng.below(4))
+    if time == 2 { marker(key, time) } else { value(key, time) }
+  })
+}
+
+// The newest entry for each key, in order.
+fn plain_run(entries: [Entry]) -> List<Entry> {
+  by_key =
+    Map.of_pairs(entries.sorted_by(entry => entry.stamp.time).map(entry => (entry.key, entry)))
+  by_key.values().sorted_by(entry => entry.key)
+}
+
+fn expect_entries(run: Run, expected: [Entry]) {
+  expect run.entries() == expected and run.size == expected.size
+  expect run.markers() == expected.filter(entry => entry.is_marker()).map(entry => entry.version())
+  for entry in expected { expect run.get(entry.key) == entry }
+  if not expected.is_empty() {
+    expect run.first == expected[0].key and run.last == expected[expected.size - 1].key
+  }
+}
+
+test "a run of many leaves is like a plain sorted list" (seed: Int) {
+  var rng = random.new(seed)
+  entries = random_entries(edit rng)
+  expect_entries(Run.of(entries), plain_run(entries))
 }

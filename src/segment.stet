@@ -14,12 +14,12 @@ pub type Label = unrepaired | pending(SessionId) | repaired
 pub type SegmentId = Int
 
 // A segment is never changed, only replaced by one with a new id. Copies of it share its run.
-pub data Segment { id: SegmentId, label: Label, run: Frozen<Run> }
+pub data Segment { id: SegmentId, label: Label, run: Run }
 
 // Some segment with this label has exactly this entry.
 pub spec fn holds(segments: [Segment], label: Label, entry: Entry) -> Bool {
   opaque
-  any segment in segments { segment.label == label and segment.run.entries.has(entry) }
+  any segment in segments { segment.label == label and segment.run.has(entry) }
 }
 
 // Some segment with this label has this entry, or a later one for its key.

@@ -133,9 +133,9 @@ pub fn Store.merge(edit self, ids: [SegmentId]) -> Bool {
   label = inputs[0].label
   if inputs.any(input => input.label != label) { return false }
 
-  merged = Run.of(inputs.flat_map(input => input.run.entries))
+  merged = Run.of(inputs.flat_map(input => input.run.entries()))
   prove every input in inputs {
-    every entry in input.run.entries { merged.covers(entry) }
+    every entry in input.run.entries() { merged.covers(entry) }
   }
 
   @remember()
@@ -146,7 +146,7 @@ pub fn Store.merge(edit self, ids: [SegmentId]) -> Bool {
 
 // The newest entries that are pending for a session.
 pub fn Store.pending(self, session: SessionId) -> Run {
-  claim every entry in result.entries { holds(@segments, :pending(session), entry) }
+  claim every entry in result.entries() { holds(@segments, :pending(session), entry) }
   claim every entry: Entry {
     if holds(@segments, :pending(session), entry) { result.covers(entry) }
   }
@@ -225,7 +225,7 @@ pub fn Store.promote(edit self, session: SessionId) {
   // What's repaired is what was before, and the session's newest entries.
   claim every entry: Entry {
     holds(@segments, :repaired, entry)
-      == (holds(old @segments, :repaired, entry) or (old self).pending(session).entries.has(entry))
+      == (holds(old @segments, :repaired, entry) or (old self).pending(session).has(entry))
   }
 
   // An unrepaired entry stays unless one of those covers it.
@@ -256,7 +256,7 @@ pub fn Store.repaired_markers(self, range: KeyRange) -> List<Version> {
   var found = List<Version>()
   for segment in @segments {
     if segment.label != :repaired { continue }
-    found.append(segment.run.markers.filter(marker => range.has(marker.key)))
+    found.append(segment.run.markers().filter(marker => range.has(marker.key)))
   }
 
   found
@@ -329,7 +329,7 @@ fn Store.select(self, label: Label, is_wanted: fn(Entry) -> Bool) -> List<Entry>
 
   @segments
     .filter(segment => segment.label == label)
-    .flat_map(segment => segment.run.entries.filter(is_wanted))
+    .flat_map(segment => segment.run.entries().filter(is_wanted))
 }
 
 // Rewrites the segments with this label that have any of the entries, and leaves the rest alone.
@@ -344,30 +344,29 @@ fn Store.remove(edit self, label: Label, is_removed: fn(Entry) -> Bool) {
     invariant every i in 0..at { @segments[i].label == before[i].label }
     invariant every i in 0..at {
       every entry: Entry {
-        @segments[i].run.entries.has(entry)
-          == (before[i].run.entries.has(entry)
-            and not (before[i].label == label and is_removed(entry)))
+        @segments[i].run.has(entry)
+          == (before[i].run.has(entry) and not (before[i].label == label and is_removed(entry)))
       }
     }
 
-    if segment.label == label and segment.run.entries.any(is_removed) {
+    if segment.label == label and segment.run.entries().any(is_removed) {
       @last_id += 1
-      segment = Segment { id: @last_id, label, run: Frozen.of(segment.run.without(is_removed)) }
+      segment = Segment { id: @last_id, label, run: segment.run.without(is_removed) }
     }
   }
 
-  @segments.retain(segment => not segment.run.entries.is_empty())
+  @segments.retain(segment => not segment.run.is_empty())
 }
 
 fn Store.add(edit self, label: Label, take run: Run) {
   claim every other: Label, entry: Entry {
     holds(@segments, other, entry)
-      == (holds(old @segments, other, entry) or (other == label and (old run).entries.has(entry)))
+      == (holds(old @segments, other, entry) or (other == label and (old run).has(entry)))
   }
 
   claim (old @segments).is_prefix_of(@segments)
 
-  if run.entries.is_empty() { return }
+  if run.is_empty() { return }
   @last_id += 1
-  @segments.push(Segment { id: @last_id, label, run: Frozen.of(run) })
+  @segments.push(Segment { id: @last_id, label, run: run })
 }

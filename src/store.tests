@@ -1,7 +1,7 @@
 import ./samples { marker, value }
 
 fn Store.contents(self) -> List<(Label, List<Entry>)> {
-  @segments.map(segment => (segment.label, segment.run.entries))
+  @segments.map(segment => (segment.label, segment.run.entries()))
 }
 
 test "a read finds the newest entry in any segment" {
