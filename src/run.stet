@@ -1,6 +1,7 @@
 // A sorted run of entries, which is what a segment contains. Nothing can change one once it's made.
 //
-// A run is a tree of small leaves, and a copy shares all of it.
+// A run is a tree of small leaves. One that's made from others shares the parts that it leaves
+// alone, so cutting, merging or comparing runs costs only as much as what changes.
 import ./entry { Entry, Key, Version }
 
 const leaf_capacity = 32
@@ -34,6 +35,10 @@ pub spec fn Run.has(self, entry: Entry) -> Bool {
   }
 }
 
+pub spec fn any_has(runs: [Run], entry: Entry) -> Bool {
+  any run in runs { run.has(entry) }
+}
+
 spec fn is_in_order(entries: [Entry]) -> Bool {
   every j in 0..entries.size {
     every i in 0..j { entries[i].key < entries[j].key }
@@ -49,6 +54,34 @@ pub fn Run.of(entries: [Entry]) -> Run {
   claim every given in entries { result.covers(given) }
 
   tree(newest_in_order(entries))
+}
+
+// Keeps the newest entry for each key.
+pub fn Run.merged(runs: [Run]) -> Run {
+  claim every kept: Entry {
+    if result.has(kept) { any_has(runs, kept) }
+  }
+
+  claim every given: Entry {
+    if any_has(runs, given) { result.covers(given) }
+  }
+
+  parts = runs.filter(run => not run.is_empty())
+  if parts is [only] { return only }
+  if parts.all(part => part.size <= leaf_capacity) {
+    return Run.of(parts.flat_map(part => part.entries()))
+  }
+
+  var first = parts[0].first, last = parts[0].last
+  for part in parts {
+    (first, last) = (min(first, part.first), max(last, part.last))
+  }
+
+  middle = fork_key(first, last)
+  join(
+    Run.merged(parts.map(part => part.between(first, middle - 1))),
+    Run.merged(parts.map(part => part.between(middle, last))),
+  )
 }
 
 pub fn Run.is_empty(self) -> Bool { @size == 0 }
@@ -95,10 +128,73 @@ pub fn Run.covers(self, entry: Entry) -> Bool {
   @get(entry.key) is some(own) and own.covers(entry)
 }
 
-pub fn Run.without(self, is_removed: fn(Entry) -> Bool) -> Run {
-  claim every entry: Entry { result.has(entry) == (@has(entry) and not is_removed(entry)) }
+// The entries whose keys are from `first` to `last`, including both.
+pub fn Run.between(self, first: Int, last: Int) -> Run {
+  claim every entry: Entry {
+    result.has(entry) == (@has(entry) and first <= entry.key <= last)
+  }
 
-  tree(@entries().filter(entry => not is_removed(entry)))
+  if first <= @first and @last <= last { return self }
+  if last < @first or @last < first { return leaf([]) }
+  match @body {
+    :leaf(entries) => leaf(entries.filter(entry => first <= entry.key <= last))
+    :fork(low, high) => join(low.between(first, last), high.between(first, last))
+  }
+}
+
+// The entries for which the other run has the same write, or a later one.
+pub fn Run.covered_by(self, other: Run) -> Run {
+  claim every entry: Entry { result.has(entry) == (@has(entry) and other.covers(entry)) }
+
+  tree(@between(other.first, other.last).entries().filter(entry => other.covers(entry)))
+}
+
+// Those of these deletion markers that the run has.
+pub fn Run.only_markers(self, wanted: Set<Version>) -> Run {
+  claim every entry: Entry {
+    result.has(entry) == (@has(entry) and entry.is_marker() and wanted.has(entry.version()))
+  }
+
+  if not @has_markers { return leaf([]) }
+  match @body {
+    :leaf(entries) =>
+      leaf(entries.filter(entry => entry.is_marker() and wanted.has(entry.version())))
+    :fork(low, high) => join(low.only_markers(wanted), high.only_markers(wanted))
+  }
+}
+
+// The entries that none of the others has.
+pub fn Run.without(self, others: [Run]) -> Run {
+  claim every entry: Entry {
+    result.has(entry) == (@has(entry) and not any_has(others, entry))
+  }
+
+  near = others.filter_map(other => other.branch_for(@first, @last))
+  if near.is_empty() { return self }
+
+  // This is quick, since `==` doesn't look inside a Frozen that both sides share.
+  if near.has(self) { return leaf([]) }
+  match @body {
+    :leaf(entries) =>
+      leaf(entries.filter(entry => not near.any(other => other.get(entry.key) == entry)))
+    :fork(low, high) => join(low.without(near), high.without(near))
+  }
+}
+
+// The smallest branch that has all the run's entries from `first` to `last`, if there may be any.
+fn Run.branch_for(self, first: Key, last: Key) -> Run? {
+  claim every entry: Entry {
+    if first <= entry.key <= last {
+      @has(entry) == (result is some(branch) and branch.has(entry))
+    }
+  }
+
+  if last < @first or @last < first { return none }
+  match @body {
+    :fork(low, high) if last < high.first => low.branch_for(first, last)
+    :fork(low, high) if low.last < first => high.branch_for(first, last)
+    else => self
+  }
 }
 
 fn newest_in_order(entries: [Entry]) -> List<Entry> {
@@ -156,9 +252,12 @@ fn leaf(take entries: List<Entry>) -> Run {
 }
 
 fn join(low: Run, high: Run) -> Run {
-  require low.last < high.first
+  require low.is_empty() or high.is_empty() or low.last < high.first
   claim every entry: Entry { result.has(entry) == (low.has(entry) or high.has(entry)) }
 
+  if low.is_empty() { return high }
+  if high.is_empty() { return low }
+  if low.size + high.size <= leaf_capacity { return leaf(low.entries() + high.entries()) }
   Run {
     size: low.size + high.size,
     first: low.first,

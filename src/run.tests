@@ -19,13 +19,13 @@ test "a run covers its own writes and earlier ones" {
   run = Run.of([marker(2, 5)])
   expect run.covers(marker(2, 5)) and run.covers(value(2, 4))
   expect not run.covers(value(2, 6)) and not run.covers(value(3, 1))
-  expect run.without(entry => entry.is_marker()).entries().is_empty()
+  expect run.without([Run.of([marker(2, 5)])]).entries().is_empty()
 }
 
 test "a run lists just the markers that it keeps" {
   run = Run.of([marker(7, 1), value(7, 2), marker(4, 3), marker(2, 5)])
   expect run.markers() == [marker(2, 5).version(), marker(4, 3).version()]
-  expect run.without(entry => entry.key == 2).markers() == [marker(4, 3).version()]
+  expect run.without([run.between(2, 2)]).markers() == [marker(4, 3).version()]
 }
 
 // Enough entries for many leaves, with keys that are dense, sparse or as large as a key can be.
@@ -58,4 +58,33 @@ test "a run of many leaves is like a plain sorted list" (seed: Int) {
   var rng = random.new(seed)
   entries = random_entries(edit rng)
   expect_entries(Run.of(entries), plain_run(entries))
+}
+
+test "runs are cut, merged and taken from each other as plain lists are" (seed: Int) {
+  var rng = random.new(seed), runs = List.filled_by(3, _ => Run.of(random_entries(edit rng)))
+
+  // Later steps take up the results of earlier ones, so that their runs share branches.
+  for _ in 0..12 {
+    run = runs[rng.below(runs.size)]
+    others = List.filled_by(rng.between(1, 3), _ => runs[rng.below(runs.size)])
+    (own, theirs) = (run.entries(), others.flat_map(other => other.entries()))
+    (first, last) = (rng.choice(own)?.key else 0, rng.choice(theirs)?.key else 0)
+    wanted = Set.of(theirs.map(entry => entry.version()))
+    (made, expected) = match rng.below(5) {
+      0 => (run.between(first, last), own.filter(entry => first <= entry.key <= last))
+      1 => (Run.merged(others), plain_run(theirs))
+      2 => (run.without(others), own.filter(entry => not wanted.has(entry.version())))
+      3 => (run.covered_by(others[0]), own.filter(entry => others[0].covers(entry)))
+      else => (
+        run.only_markers(wanted),
+        own.filter(entry => entry.is_marker() and wanted.has(entry.version())),
+      )
+    }
+
+    expect_entries(made, expected)
+
+    // A run's shape depends only on its entries, so it never gets deeper as it's edited.
+    expect made == Run.of(expected)
+    runs.push(made)
+  }
 }

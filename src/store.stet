@@ -2,7 +2,7 @@
 // its new files and then switches its manifest to them.
 import ./entry { Entry, Key, Version }
 import ./ring { KeyRange }
-import ./run { Run }
+import ./run { Run, any_has }
 import ./segment {
   Label, Segment, SegmentId, SessionId, adds, awaits_repair, has_older_value, holds, keeps,
   loses_nothing, repairs_nothing,
@@ -133,11 +133,7 @@ pub fn Store.merge(edit self, ids: [SegmentId]) -> Bool {
   label = inputs[0].label
   if inputs.any(input => input.label != label) { return false }
 
-  merged = Run.of(inputs.flat_map(input => input.run.entries()))
-  prove every input in inputs {
-    every entry in input.run.entries() { merged.covers(entry) }
-  }
-
+  merged = Run.merged(inputs.map(input => input.run))
   @remember()
   @segments.retain(segment => not ids.has(segment.id))
   @add(label, merged)
@@ -151,7 +147,7 @@ pub fn Store.pending(self, session: SessionId) -> Run {
     if holds(@segments, :pending(session), entry) { result.covers(entry) }
   }
 
-  Run.of(@select(:pending(session), _ => true))
+  Run.merged(@runs(:pending(session)))
 }
 
 // Splits the range's unrepaired entries out of their segments, and labels them pending.
@@ -170,9 +166,9 @@ pub fn Store.split_out(edit self, session: SessionId, range: KeyRange) {
   }
 
   @remember()
-  inside = Run.of(@select(:unrepaired, entry => range.has(entry.key)))
-  @remove(:unrepaired, entry => range.has(entry.key))
-  @add(:pending(session), inside)
+  inside = @runs(:unrepaired).map(run => run.between(range.from, range.to - 1))
+  @remove(:unrepaired, inside)
+  @add(:pending(session), Run.merged(inside))
 }
 
 // Saves what a session brought from the other owners.
@@ -242,9 +238,10 @@ pub fn Store.promote(edit self, session: SessionId) {
   }
 
   agreed = @pending(session)
+  obsolete = @runs(:unrepaired).map(run => run.covered_by(agreed))
   @remember()
-  @remove(:pending(session), _ => true)
-  @remove(:unrepaired, entry => agreed.covers(entry))
+  @remove(:pending(session), @runs(:pending(session)))
+  @remove(:unrepaired, obsolete)
   @add(:repaired, agreed)
 }
 
@@ -310,7 +307,7 @@ pub fn Store.purge(edit self, markers: [Version]) {
 
   doomed = Set.of(markers.filter(marker => @objection(marker) is none))
   @remember()
-  @remove(:repaired, entry => entry.is_marker() and doomed.has(entry.version()))
+  @remove(:repaired, @runs(:repaired).map(run => run.only_markers(doomed)))
 }
 
 fn Store.remember(edit self) {
@@ -322,21 +319,17 @@ fn Store.remember(edit self) {
   @past = proof_only(@past + @segments)
 }
 
-fn Store.select(self, label: Label, is_wanted: fn(Entry) -> Bool) -> List<Entry> {
-  claim every entry: Entry {
-    result.has(entry) == (holds(@segments, label, entry) and is_wanted(entry))
-  }
+fn Store.runs(self, label: Label) -> List<Run> {
+  claim every entry: Entry { any_has(result, entry) == holds(@segments, label, entry) }
 
-  @segments
-    .filter(segment => segment.label == label)
-    .flat_map(segment => segment.run.entries().filter(is_wanted))
+  @segments.filter(segment => segment.label == label).map(segment => segment.run)
 }
 
-// Rewrites the segments with this label that have any of the entries, and leaves the rest alone.
-fn Store.remove(edit self, label: Label, is_removed: fn(Entry) -> Bool) {
+// Replaces the segments with this label that have any of the entries, and leaves the rest alone.
+fn Store.remove(edit self, label: Label, removed: [Run]) {
   claim every other: Label, entry: Entry {
     holds(@segments, other, entry)
-      == (holds(old @segments, other, entry) and not (other == label and is_removed(entry)))
+      == (holds(old @segments, other, entry) and not (other == label and any_has(removed, entry)))
   }
 
   spec before = @segments
@@ -345,13 +338,16 @@ fn Store.remove(edit self, label: Label, is_removed: fn(Entry) -> Bool) {
     invariant every i in 0..at {
       every entry: Entry {
         @segments[i].run.has(entry)
-          == (before[i].run.has(entry) and not (before[i].label == label and is_removed(entry)))
+          == (before[i].run.has(entry)
+            and not (before[i].label == label and any_has(removed, entry)))
       }
     }
 
-    if segment.label == label and segment.run.entries().any(is_removed) {
+    if segment.label != label { continue }
+    rest = segment.run.without(removed)
+    if rest != segment.run {
       @last_id += 1
-      segment = Segment { id: @last_id, label, run: segment.run.without(is_removed) }
+      segment = Segment { id: @last_id, label, run: rest }
     }
   }
 
