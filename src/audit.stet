@@ -52,21 +52,22 @@ pub fn Audit.observe_buffer(edit self, node: NodeId, buffer: [Entry]) fails Viol
   }
 }
 
-// Checks any step of a node but a merge.
+// Checks any step of a node but a merge. It passes over an entry that has only moved to another
+// segment, unless that repairs it or undoes its repair, since it was checked when it arrived.
 pub fn Audit.observe(edit self, node: NodeId, segments: [Segment]) fails Violation {
   (removed, added) = @record(node, segments) else return
   for segment in added {
-    for entry in segment.run.entries() { @check_arrival(node, segment.label, entry) }
+    alike = removed.filter(other => is_equally_repaired(other, segment))
+    for entry in not_in(alike, segment) { @check_arrival(node, segment.label, entry) }
   }
 
-  still_repaired = added.filter(segment => segment.label == :repaired)
-
-  // An entry that stays has nearly always moved to a new segment, and there may be thousands of
-  // others, so the new ones are searched first.
+  // An entry that's replaced has nearly always given way to one in a new segment, and there may be
+  // thousands of others, so the new ones are searched first.
   for segment in removed {
-    for entry in segment.run.entries() {
+    alike = added.filter(other => is_equally_repaired(other, segment))
+    for entry in not_in(alike, segment) {
       if segment.label == :repaired {
-        if not has_exactly(still_repaired, entry) { @check_purge(node, entry) }
+        @check_purge(node, entry)
       } else if not has_as_new(added, entry) and not has_as_new(segments, entry) {
         fail Violation { breach: :lost, node, key: entry.key }
       }
@@ -79,7 +80,7 @@ pub fn Audit.observe_merge(edit self, node: NodeId, segments: [Segment]) fails V
   (inputs, outputs) = @record(node, segments) else return
   for input in inputs {
     alike = outputs.filter(output => output.label == input.label)
-    for entry in input.run.entries() {
+    for entry in not_in(alike, input) {
       if has_as_new(alike, entry) { continue }
       fail Violation {
         breach: if has_as_new(outputs, entry) { :mixed_labels } else { :lost },
@@ -91,10 +92,8 @@ pub fn Audit.observe_merge(edit self, node: NodeId, segments: [Segment]) fails V
 
   for output in outputs {
     alike = inputs.filter(input => input.label == output.label)
-    for entry in output.run.entries() {
-      if not has_exactly(alike, entry) {
-        fail Violation { breach: :mixed_labels, node, key: entry.key }
-      }
+    if not_in(alike, output).first() is some(entry) {
+      fail Violation { breach: :mixed_labels, node, key: entry.key }
     }
   }
 }
@@ -165,8 +164,13 @@ fn has_as_new(segments: [Segment], entry: Entry) -> Bool {
   )
 }
 
-fn has_exactly(segments: [Segment], entry: Entry) -> Bool {
-  segments.any(segment => segment.run.get(entry.key) == entry)
+// The segment's entries that none of the others has. This doesn't read the parts that they share.
+fn not_in(others: [Segment], segment: Segment) -> List<Entry> {
+  segment.run.without(others.map(other => other.run)).entries()
+}
+
+fn is_equally_repaired(a: Segment, b: Segment) -> Bool {
+  (a.label == :repaired) == (b.label == :repaired)
 }
 
 fn is_deleted(purged: Map<Key, Stamp>, entry: Entry) -> Bool {

@@ -115,3 +115,22 @@ test "a merge may not copy in an entry from a segment that it leaves" {
     key: 1,
   }
 }
+
+test "one wrong entry is noticed in a large segment that shares all the rest" {
+  key = each(0, 500, 999)
+  whole = Run.of(List.filled_by(1000, at => value(at, 2)))
+  rest = whole.without([whole.between(key, key)])
+  var audit = Audit(Ring { nodes: 2, owners_per_key: 2, keys: 1000 })
+  audit.observe(0, [Segment { id: 1, label: :unrepaired, run: whole }])
+  audit.observe(1, [Segment { id: 1, label: :unrepaired, run: rest }])
+
+  older = Run.merged([rest, Run.of([value(key, 1)])])
+  (label, run, breach) = each(
+    (Label.unrepaired, rest, Breach.lost),
+    (Label.unrepaired, older, Breach.lost),
+    (Label.repaired, whole, Breach.repaired_too_soon),
+  )
+  var merging = copy audit
+  expect audit.observe(0, [Segment { id: 2, label, run }]) fails Violation { breach, node: 0, key }
+  expect merging.observe_merge(0, [Segment { id: 2, label, run }]) fails Violation { node: 0, .. }
+}
