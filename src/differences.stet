@@ -9,32 +9,42 @@ pub spec fn is_newer(version: Version, than: Versions) -> Bool {
   if than.get(version.key) is some(stamp) { stamp.is_before(version.stamp) } else { true }
 }
 
-pub fn versions_of(run: Run) -> Versions {
-  claim every entry in run.entries() { result.get(entry.key) == entry.stamp }
-  claim every key, stamp in result {
-    run.entries().any(entry => entry.key == key and entry.stamp == stamp)
-  }
+// The keys and stamps that an owner has pending. It shares the owner's run, so it costs nothing
+// until it's read, but it gives out no values.
+pub type Offer { run: Run }
 
-  Map.of(run.entries(), entry => (entry.key, entry.stamp))
+pub fn Offer.of(run: Run) -> Offer {
+  claim every key: Key { result.get(key) == run.get(key)?.stamp }
+
+  Offer { run }
+}
+
+pub fn Offer.get(self, key: Key) -> Stamp? { @run.get(key)?.stamp }
+
+pub spec fn Offer.is_behind(self, version: Version) -> Bool {
+  if @get(version.key) is some(stamp) { stamp.is_before(version.stamp) } else { true }
 }
 
 // Adds an owner's offer to the newest versions so far.
-pub fn keep_newest(edit newest: Versions, offer: Versions) {
-  claim every key, stamp in offer { newest.get(key) is some(kept) and not kept.is_before(stamp) }
+pub fn keep_newest(edit newest: Versions, offer: Offer) {
+  claim every key: Key {
+    if offer.get(key) is some(stamp) { newest.get(key) is some(kept) and not kept.is_before(stamp) }
+  }
+
   claim every key, stamp in old newest {
     newest.get(key) is some(kept) and not kept.is_before(stamp)
   }
 
   claim every key, stamp in newest { offer.get(key) == stamp or (old newest).get(key) == stamp }
 
-  for key, stamp in offer {
-    if newest.get(key) is some(kept) and not kept.is_before(stamp) { continue }
-    newest[key] = stamp
+  for entry in offer.run.entries() {
+    if newest.get(entry.key) is some(kept) and not kept.is_before(entry.stamp) { continue }
+    newest[entry.key] = entry.stamp
   }
 }
 
 // The keys whose newest version isn't in the offer.
-pub fn lacking(offer: Versions, newest: Versions) -> List<Key> {
+pub fn lacking(offer: Offer, newest: Versions) -> List<Key> {
   claim every key: Key {
     result.has(key) == (newest.has(key) and offer.get(key) != newest.get(key))
   }
@@ -48,7 +58,7 @@ pub fn lacking(offer: Versions, newest: Versions) -> List<Key> {
 
 // The entries are the newest versions that aren't in the offer: all of those, once each, and no
 // more.
-pub spec fn is_difference(entries: [Entry], offer: Versions, newest: Versions) -> Bool {
+pub spec fn is_difference(entries: [Entry], offer: Offer, newest: Versions) -> Bool {
   (every entry in entries {
     newest.get(entry.key) == entry.stamp and offer.get(entry.key) != entry.stamp
   })

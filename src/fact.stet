@@ -2,7 +2,7 @@
 //
 // Each fact is about one node, its source, and stays true once it is. A node says only what it
 // knows of itself or has heard, so whatever a node hears is true, however late it arrives.
-import ./differences { Versions, is_newer }
+import ./differences { Offer }
 import ./entry { Entry, Key, NodeId, Version }
 import ./message { Envelope }
 import ./ring { KeyRange }
@@ -79,11 +79,11 @@ pub spec fn reply_states(from: NodeId, id: SessionId, reply: Reply, fact: Fact) 
 }
 
 // What an offer says of the owner that made it.
-pub spec fn offer_states(id: SessionId, offer: Versions, fact: Fact) -> Bool {
+pub spec fn offer_states(id: SessionId, offer: Offer, fact: Fact) -> Bool {
   match fact {
     :joined(_, session) => session == id
     :had(_, session, version) => session == id and offer.get(version.key) == version.stamp
-    :lacked(_, session, version) => session == id and is_newer(version, offer)
+    :lacked(_, session, version) => session == id and offer.is_behind(version)
     else => false
   }
 }

@@ -2,7 +2,7 @@
 // and handed messages, and what it sends waits in its outbox until its changes are on disk.
 part node_terms
 
-import ./differences { Versions, is_newer, versions_of }
+import ./differences { Offer, Versions, is_newer }
 import ./entry { Entry, Key, NodeId, Version }
 import ./fact { Fact, any_states, reply_states, request_states, states }
 import ./merging
@@ -413,10 +413,8 @@ fn answer(edit replica: Replica, id: SessionId, request: Request) -> Reply? {
   }
 
   // It offers just what's pending for the session.
-  claim if result is some(:offer(versions)) {
-    every key: Key {
-      versions.get(key) == replica.store.pending(id).get(key)?.stamp
-    }
+  claim if result is some(:offer(offer)) {
+    every key: Key { offer.get(key) == replica.store.pending(id).get(key)?.stamp }
   }
 
   claim joins_with_everything(old replica, replica)
@@ -437,7 +435,7 @@ fn answer(edit replica: Replica, id: SessionId, request: Request) -> Reply? {
   match request {
     :prepare(range) => {
       if not replica.join(id, range) { return :busy }
-      :offer(versions_of(replica.store.pending(id)))
+      :offer(Offer.of(replica.store.pending(id)))
     }
     :fetch(keys) => {
       if not replica.joined.has(id) { return none }

@@ -1,14 +1,14 @@
 // A repair session, as its coordinator sees it. It has three rounds, each of which waits for every
 // answer: the owners offer their versions, the coordinator fetches the entries that some of them
 // lack, and it delivers those. This is all in memory, so a crash ends the session.
-import ./differences { Versions, is_difference, keep_newest, lacking }
+import ./differences { Offer, Versions, is_difference, keep_newest, lacking }
 import ./entry { Entry, Key, NodeId }
 import ./fact { Fact, offer_states, reply_states }
 import ./ring { KeyRange }
 import ./segment { SessionId }
 
 pub type Request = prepare(KeyRange) | fetch(List<Key>) | deliver(List<Entry>)
-pub type Reply = offer(Versions) | busy | entries(List<Entry>) | stored
+pub type Reply = offer(Offer) | busy | entries(List<Entry>) | stored
 
 pub type Outcome = committed(Totals) | failed(Reason)
 pub data Totals { keys_compared: Size, entries_delivered: Int }
@@ -18,7 +18,9 @@ pub type Session {
   pub readonly owners: List<NodeId>,
   // This round's requests, which are sent again until they're answered.
   pub readonly unanswered: Map<NodeId, Request>,
-  pub readonly offers: Map<NodeId, Versions> = Map(),
+  pub readonly offers: Map<NodeId, Offer> = Map(),
+  // The offers are read only once they're all in, so a session that's missing an owner costs
+  // little.
   pub readonly newest: Versions = Map(),
   fetched: Map<Key, Entry> = Map(),
   entries_delivered: Int = 0,
@@ -31,10 +33,15 @@ pub type Session {
     @owners.has(owner)
       and if request is :prepare(_) { not @offers.has(owner) } else { @has_every_offer() }
   }
-  // `newest` has the latest version of each key that any owner offered.
-  claim every owner, offer in @offers {
-    @owners.has(owner) and every key, stamp in offer {
-      @newest.get(key) is some(latest) and not latest.is_before(stamp)
+  claim every owner, _ in @offers { @owners.has(owner) }
+  // `newest` then has the latest version of each key that any owner offered.
+  claim if @has_every_offer() {
+    every _, offer in @offers {
+      every key: Key {
+        if offer.get(key) is some(stamp) {
+          @newest.get(key) is some(latest) and not latest.is_before(stamp)
+        }
+      }
     }
   }
   claim every key, stamp in @newest {
@@ -109,10 +116,10 @@ pub fn Session.receive(edit self, from: NodeId, take reply: Reply) -> Progress {
 
   match take reply {
     :busy => :ended(:failed(:busy(from)))
-    :offer(versions) => {
-      keep_newest(edit @newest, versions)
-      @offers[from] = versions
+    :offer(given) => {
+      @offers[from] = given
       if not @unanswered.is_empty() { return :waiting }
+      for _, offer in @offers { keep_newest(edit @newest, offer) }
       @start_fetching()
       if @unanswered.is_empty() { @start_delivering() }
       :next_round
@@ -182,7 +189,7 @@ fn Session.start_delivering(edit self) {
   }
 }
 
-fn delivery(offer: Versions, newest: Versions, fetched: Map<Key, Entry>) -> List<Entry> {
+fn delivery(offer: Offer, newest: Versions, fetched: Map<Key, Entry>) -> List<Entry> {
   proved require every key, entry in fetched { entry.key == key and newest.get(key) == entry.stamp }
   claim is_difference(result, offer, newest)
   claim every entry in result { fetched.get(entry.key) == entry }

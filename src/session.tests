@@ -1,10 +1,9 @@
-import ./differences { versions_of }
 import ./run { Run }
 import ./samples { marker, value }
 
 fn new_session() -> Session { Session(KeyRange { from: 0, to: 10 }, [0, 1, 2]) }
 
-fn offer(entries: [Entry]) -> Reply { :offer(versions_of(Run.of(entries))) }
+fn offer(entries: [Entry]) -> Reply { :offer(Offer.of(Run.of(entries))) }
 
 test "only the differences are fetched and delivered" {
   var session = new_session()
