@@ -29,12 +29,10 @@ pub fn choose_all(segments: [Segment]) -> List<List<SegmentId>> {
 pub fn choose_for_purge(segments: [Segment]) -> List<SegmentId>? {
   var inputs = Set<SegmentId>()
   for holder in segments {
-    if holder.label != :repaired or holder.run.markers().is_empty() { continue }
+    if holder.label != :repaired or not holder.run.has_markers { continue }
     for other in segments {
       if other.label != :repaired or other.id == holder.id { continue }
-      if holder.run.markers().any(marker => other.run.get(marker.key) is not none) {
-        inputs.extend([holder.id, other.id])
-      }
+      if holder.run.marks_key_in(other.run) { inputs.extend([holder.id, other.id]) }
     }
   }
 

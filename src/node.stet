@@ -211,8 +211,12 @@ pub fn Node.start_purge(edit self, now: Int) {
 fn Node.arcs_with_markers(self) -> List<KeyRange> {
   claim every arc in result { @ring.has_same_owners(arc) }
 
-  markers = @replica.store.repaired_markers(@ring.all_keys())
-  Set.of(markers.map(marker => @ring.arc_around(marker.key))).keys().sorted_by(arc => arc.from)
+  var arcs = List<KeyRange>()
+  while @replica.store.next_marked_key(arcs.last()?.to else 0) is some(key) {
+    arcs.push(@ring.arc_around(key))
+  }
+
+  arcs
 }
 
 fn Node.start_poll(edit self, now: Int, arc: KeyRange) {

@@ -14,7 +14,7 @@ pub type Run {
   pub readonly first: Key,
   pub readonly last: Key,
   // This lets a node look for deletion markers without reading all its data.
-  has_markers: Bool,
+  pub readonly has_markers: Bool,
   body: Frozen<Body>,
 }
   // The entries are in order of key, with one for each key.
@@ -102,6 +102,25 @@ pub fn Run.markers(self) -> List<Version> {
   match @body {
     :leaf(entries) => entries.filter(entry => entry.is_marker()).map(entry => entry.version())
     :fork(low, high) => low.markers() + high.markers()
+  }
+}
+
+// The lowest key from this one on that has a deletion marker.
+pub fn Run.next_marked_key(self, from: Key) -> Key? {
+  if not @has_markers or @last < from { return none }
+  match @body {
+    :leaf(entries) => entries.first_where(entry => entry.key >= from and entry.is_marker())?.key
+    :fork(low, high) => low.next_marked_key(from) else high.next_marked_key(from)
+  }
+}
+
+// Whether the other run has an entry for a key that has a deletion marker in this one.
+pub fn Run.marks_key_in(self, other: Run) -> Bool {
+  if not @has_markers { return false }
+  near = other.branch_for(@first, @last) else return false
+  match @body {
+    :leaf(entries) => entries.any(entry => entry.is_marker() and near.get(entry.key) is not none)
+    :fork(low, high) => low.marks_key_in(near) or high.marks_key_in(near)
   }
 }
 

@@ -88,3 +88,14 @@ test "runs are cut, merged and taken from each other as plain lists are" (seed: 
     runs.push(made)
   }
 }
+
+test "a run finds the markers that a search of every entry does" (seed: Int) {
+  var rng = random.new(seed)
+  (run, other) = (Run.of(random_entries(edit rng)), Run.of(random_entries(edit rng)))
+  marked = run.entries().filter(entry => entry.is_marker()).map(entry => entry.key)
+  expect run.marks_key_in(other) == marked.any(key => other.get(key) is not none)
+  for entry in run.entries() + other.entries() {
+    expect run.next_marked_key(entry.key) == marked.first_where(key => key >= entry.key)
+    expect run.marks_key_in(Run.of([entry])) == marked.has(entry.key)
+  }
+}

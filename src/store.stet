@@ -253,10 +253,15 @@ pub fn Store.repaired_markers(self, range: KeyRange) -> List<Version> {
   var found = List<Version>()
   for segment in @segments {
     if segment.label != :repaired { continue }
-    found.append(segment.run.markers().filter(marker => range.has(marker.key)))
+    found.append(segment.run.between(range.from, range.to - 1).markers())
   }
 
   found
+}
+
+// The lowest key from this one on that has a repaired deletion marker.
+pub fn Store.next_marked_key(self, from: Key) -> Key? {
+  @runs(:repaired).filter_map(run => run.next_marked_key(from)).min()
 }
 
 // Only ask about a marker that's repaired on some node. Its session then committed, so this owner
