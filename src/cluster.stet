@@ -131,10 +131,11 @@ pub fn Cluster.write(edit self, id: NodeId, key: Key, take value: Text?) -> Entr
   entry
 }
 
-// Whether any owner's disk has a later stamp for this write's key. This reads every owner's, even
-// one that's down or isolated.
+// Whether another owner's disk has a later stamp for a new write's key, even if that owner is down
+// or isolated. The writer's own can't.
 pub fn Cluster.is_beaten(self, entry: Entry) -> Bool {
-  @ring.owners(entry.key).any(owner => @nodes[owner].replica.store.has_later(entry))
+  @ring.owners(entry.key)
+    .any(owner => owner != entry.stamp.writer and @nodes[owner].replica.has_later(entry))
 }
 
 pub fn Cluster.start_repair(edit self, id: NodeId, range: KeyRange) {

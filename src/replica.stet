@@ -169,6 +169,14 @@ pub fn Replica.read(self, key: Key) -> Text? {
   newest.get(key)?.value
 }
 
+// Whether the disk has a value or a marker for this write's key with a later stamp. Unless a clock
+// has been skewed, the clock alone shows that it hasn't.
+pub fn Replica.has_later(self, entry: Entry) -> Bool {
+  entry.stamp.time <= @clock
+    and @store.newest(entry.key) is some(own)
+    and entry.stamp.is_before(own.stamp)
+}
+
 // Saves a client's write, or with no value its deletion. The stamp is later than any that this
 // node has saved, even if `now` is behind.
 pub fn Replica.write(edit self, now: Int, key: Key, take value: Text?) -> Entry {

@@ -82,13 +82,6 @@ pub fn Store.newest(self, key: Key) -> Entry? {
   Run.of(@segments.filter_map(segment => segment.run.get(key))).get(key)
 }
 
-// Whether any segment has a value or a marker for this write's key with a later stamp.
-pub fn Store.has_later(self, entry: Entry) -> Bool {
-  @segments.any(
-    segment => segment.run.get(entry.key) is some(own) and entry.stamp.is_before(own.stamp)
-  )
-}
-
 // Whether a repaired segment has this write, or a later one to its key.
 pub fn Store.repaired_covers(self, entry: Entry) -> Bool {
   claim result == keeps(@segments, :repaired, entry)
