@@ -4,7 +4,7 @@
 // alone, so cutting, merging or comparing runs costs only as much as what changes.
 import ./entry { Entry, Key, Version }
 
-const leaf_capacity = 32
+const leaf_capacity = 64
 
 type Body = leaf(List<Entry>) | fork(low: Run, high: Run)
 
@@ -200,7 +200,7 @@ pub fn Run.without(self, others: [Run]) -> Run {
   }
 }
 
-// The smallest branch that has all the run's entries from `first` to `last`, if there may be any.
+// The smallest branch that has all the run's entries from `first` to `last`, if it has any.
 fn Run.branch_for(self, first: Key, last: Key) -> Run? {
   claim every entry: Entry {
     if first <= entry.key <= last {
@@ -212,6 +212,7 @@ fn Run.branch_for(self, first: Key, last: Key) -> Run? {
   match @body {
     :fork(low, high) if last < high.first => low.branch_for(first, last)
     :fork(low, high) if low.last < first => high.branch_for(first, last)
+    :leaf(entries) if not entries.any(entry => first <= entry.key <= last) => none
     else => self
   }
 }

@@ -31,8 +31,8 @@ test "a run lists just the markers that it keeps" {
 // Enough entries for many leaves, with keys that are dense, sparse or as large as a key can be.
 fn random_entries(edit rng: random.Rng) -> List<Entry> {
   (lowest, spread) =
-    [(0, 40), (0, 300), (1000, 100_000), (Int.max_value() - 300, 300)][rng.below(4)]
-  List.filled_by(rng.below(200), _ => {
+    [(0, 80), (0, 500), (1000, 100_000), (Int.max_value() - 300, 300)][rng.below(4)]
+  List.filled_by(rng.below(400), _ => {
     (key, time) = (lowest + rng.between(0, spread), rng.below(4))
     if time == 2 { marker(key, time) } else { value(key, time) }
   })

@@ -25,6 +25,7 @@ script() {
     writing) echo "put 0..$keys a" ;;
     scattered-writing) scattered "$keys" "$keys" | sed 's/.*/put & a/' ;;
     deleting) echo "delete 0..$keys" ;;
+    scattered-deleting) scattered "$keys" $((keys / 4)) | sed 's/^/delete /' ;;
     occasional-deleting) printf 'delete %s\nwait 50\n' $(scattered "$keys" $((keys / 50))) ;;
   esac
 
@@ -45,7 +46,7 @@ time_runs() {
 }
 
 failed=0
-for work in waiting writing scattered-writing deleting occasional-deleting; do
+for work in waiting writing scattered-writing deleting scattered-deleting occasional-deleting; do
   for fault in '# no fault' 'crash n2' 'isolate n2'; do
     for schedule in 'every=50' 'every=10 size=20'; do
       parts=$(time_runs "$scale" "$small" "$work" "$fault" "$schedule")
