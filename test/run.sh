@@ -32,3 +32,10 @@ expect_text err "isn't UTF-8"
 
 expect_exit 0 "$PROGRAM" --help
 expect_text out usage
+
+to_full_disk() { "$PROGRAM" "$@" > /dev/full; }
+
+expect_exit 3 to_full_disk --help
+expect_text err 'the output is incomplete'
+expect_exit 3 to_full_disk simulate --help
+expect_text err 'the output is incomplete'
