@@ -35,7 +35,12 @@ expect_text out usage
 
 to_full_disk() { "$PROGRAM" "$@" > /dev/full; }
 
-expect_exit 3 to_full_disk --help
-expect_text err 'the output is incomplete'
-expect_exit 3 to_full_disk simulate --help
-expect_text err 'the output is incomplete'
+# Whatever prints something says so if that's lost, and exits with 3.
+echo status > script
+for arguments in --help -h help 'help run' 'run --help' 'simulate --help' 'run script' simulate \
+  'simulate --print-script'; do
+  expect_exit 0 "$PROGRAM" $arguments
+  [ -s out ] || { echo "$arguments printed nothing"; exit 1; }
+  expect_exit 3 to_full_disk $arguments
+  expect_text err 'the output is incomplete'
+done
