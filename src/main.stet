@@ -63,14 +63,23 @@ fn carry_out(options: Options, new_cluster: fn(Ring, Int) -> Cluster) fails Stop
   }
 }
 
-// Tests pass a damaged cluster, since a sound one never breaks a rule.
-fn run_tool(new_cluster: fn(Ring, Int) -> Cluster) -> u8 {
-  options = cli.read<Options>("repairsim") catch e { return cli.report(e) }
-  carry_out(options, new_cluster) catch stop {
+fn exit_code_of(work: fn() fails Stop) -> u8 {
+  work() catch stop {
     return io.report(stop.exit_code, "repairsim: {system.unquoted_line(stop.message)}")
   }
 
   0
+}
+
+// Tests pass a damaged cluster, since a sound one never breaks a rule.
+fn run_tool(new_cluster: fn(Ring, Int) -> Cluster) -> u8 {
+  // The help goes through `print` too, which notices lost output.
+  options = cli.read<Options>("repairsim", prints_help: false) catch e {
+    if e.reason != :help { return cli.report(e) }
+    return exit_code_of(() => print(e.help.map(line => "{line}\n").join("")))
+  }
+
+  exit_code_of(() => carry_out(options, new_cluster))
 }
 
 fn main() -> u8 { run_tool(Cluster.new) }
