@@ -37,7 +37,12 @@ pub fn keep_newest(edit newest: Versions, offer: Offer) {
 
   claim every key, stamp in newest { offer.get(key) == stamp or (old newest).get(key) == stamp }
 
-  for entry in offer.run.entries() {
+  entries = offer.run.entries()
+  for at, entry in entries {
+    invariant every done in entries[..at] {
+      newest.get(done.key) is some(kept) and not kept.is_before(done.stamp)
+    }
+
     if newest.get(entry.key) is some(kept) and not kept.is_before(entry.stamp) { continue }
     newest[entry.key] = entry.stamp
   }

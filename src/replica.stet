@@ -11,7 +11,7 @@ import ./segment {
   Label, SegmentId, SessionId, adds, awaits_repair, has_older_value, holds, keeps, loses_nothing,
   repairs_nothing, survives,
 }
-import ./store { Store }
+import ./store { Store, has_same_pending }
 
 const buffer_capacity = 16
 
@@ -216,7 +216,7 @@ pub fn Replica.accept_copy(edit self, take entry: Entry) {
 pub fn Replica.flush(edit self) {
   claim (old @store.segments).is_prefix_of(@store.segments)
   claim @clock >= old @clock and @buffer.is_empty()
-  claim every session: SessionId { @store.pending(session) == (old @store).pending(session) }
+  claim has_same_pending(old @store, @store)
   claim adds(old @store.segments, @store.segments, :unrepaired, old @buffer)
   claim repairs_nothing(old @store.segments, @store.segments)
 
@@ -325,8 +325,10 @@ pub fn Replica.commit(edit self, session: SessionId) {
 
   // From here on, no copy that one of the session's markers covers is accepted.
   claim if (old @joined).has(session) {
-    every entry in (old @store).pending(session).entries() {
-      if entry.is_marker() { entry.stamp.time <= @fence }
+    every entry: Entry {
+      if (old @store).pending(session).has(entry) and entry.is_marker() {
+        entry.stamp.time <= @fence
+      }
     }
   }
 
@@ -343,8 +345,8 @@ pub fn Replica.commit(edit self, session: SessionId) {
 fn Replica.promote(edit self, session: SessionId) {
   proved require @has_heard(:committed(session)), @joined.has(session), @buffer.is_empty()
   proved require if @store.pending(session) returns pending {
-    every entry in pending.entries() {
-      if entry.is_marker() { entry.stamp.time <= @fence }
+    every entry: Entry {
+      if pending.has(entry) and entry.is_marker() { entry.stamp.time <= @fence }
     }
   }
 
@@ -353,9 +355,14 @@ fn Replica.promote(edit self, session: SessionId) {
 
   @store.promote(session)
   spec agreed = (old @store).pending(session)
-  prove every entry in agreed.entries() { (old @store).was_newest(session, entry) }
-  prove every entry in agreed.entries() {
-    every other, range in @joined { range.has(entry.key) == (other == session) }
+  prove every entry: Entry {
+    if agreed.has(entry) { (old @store).was_newest(session, entry) }
+  }
+
+  prove every entry: Entry {
+    if agreed.has(entry) {
+      every other, range in @joined { range.has(entry.key) == (other == session) }
+    }
   }
 
   prove every entry: Entry {
@@ -373,7 +380,7 @@ fn Replica.promote(edit self, session: SessionId) {
 
   prove every label: Label, entry: Entry {
     if holds(@store.segments, label, entry) and label != :repaired {
-      holds(old @store.segments, label, entry) and not agreed.covers(entry)
+      holds(old @store.segments, label, entry) and not agreed.keeps(entry)
     }
   } by {
     cases label

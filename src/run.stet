@@ -22,6 +22,10 @@ pub type Run {
     :leaf(entries) => is_in_order(entries)
     :fork(low, high) => low.last < high.first
   }
+  claim every a: Entry, b: Entry {
+    if @has(a) and @has(b) and a.key == b.key { a == b }
+  }
+  claim @first <= @last
   claim every entry: Entry {
     if @has(entry) {
       @size > 0 and @first <= entry.key <= @last and (@has_markers or not entry.is_marker())
@@ -29,10 +33,16 @@ pub type Run {
   }
 
 pub spec fn Run.has(self, entry: Entry) -> Bool {
+  opaque
   match @body {
     :leaf(entries) => entries.has(entry)
     :fork(low, high) => low.has(entry) or high.has(entry)
   }
+}
+
+// It has this write, or a later one to the same key.
+pub spec fn Run.keeps(self, entry: Entry) -> Bool {
+  any own: Entry { @has(own) and own.covers(entry) }
 }
 
 pub spec fn any_has(runs: [Run], entry: Entry) -> Bool {
@@ -51,7 +61,7 @@ pub fn Run.of(entries: [Entry]) -> Run {
     if result.has(kept) { entries.has(kept) }
   }
 
-  claim every given in entries { result.covers(given) }
+  claim every given in entries { result.keeps(given) }
 
   tree(newest_in_order(entries))
 }
@@ -63,25 +73,37 @@ pub fn Run.merged(runs: [Run]) -> Run {
   }
 
   claim every given: Entry {
-    if any_has(runs, given) { result.covers(given) }
+    if any_has(runs, given) { result.keeps(given) }
   }
 
   parts = runs.filter(run => not run.is_empty())
+  prove every entry: Entry { any_has(runs, entry) == any_has(parts, entry) }
   if parts is [only] { return only }
   if parts.all(part => part.size <= leaf_capacity) {
     return Run.of(parts.flat_map(part => part.entries()))
   }
 
-  var first = parts[0].first, last = parts[0].last
-  for part in parts {
-    (first, last) = (min(first, part.first), max(last, part.last))
+  middle = middle_of(parts)
+  (lows, highs) = (all_between(parts, 0, middle - 1), all_between(parts, middle, Int.max_value()))
+  prove every entry: Entry {
+    any_has(parts, entry) == (any_has(lows, entry) or any_has(highs, entry))
   }
 
-  middle = fork_key(first, last)
-  join(
-    Run.merged(parts.map(part => part.between(first, middle - 1))),
-    Run.merged(parts.map(part => part.between(middle, last))),
-  )
+  join(Run.merged(lows), Run.merged(highs))
+}
+
+fn middle_of(runs: [Run]) -> Key {
+  var first = runs[0].first, last = runs[0].last
+  for run in runs { (first, last) = (min(first, run.first), max(last, run.last)) }
+  fork_key(first, last)
+}
+
+pub fn all_between(runs: [Run], first: Int, last: Int) -> List<Run> {
+  claim every entry: Entry {
+    any_has(result, entry) == (any_has(runs, entry) and first <= entry.key <= last)
+  }
+
+  runs.map(run => run.between(first, last))
 }
 
 pub fn Run.is_empty(self) -> Bool { @size == 0 }
@@ -142,7 +164,7 @@ pub fn Run.get(self, key: Key) -> read Entry? {
 
 // Whether the run has this write, or a later one to the same key.
 pub fn Run.covers(self, entry: Entry) -> Bool {
-  claim result == any own: Entry { @has(own) and own.covers(entry) }
+  claim result == @keeps(entry)
 
   @get(entry.key) is some(own) and own.covers(entry)
 }
@@ -163,7 +185,7 @@ pub fn Run.between(self, first: Int, last: Int) -> Run {
 
 // The entries for which the other run has the same write, or a later one.
 pub fn Run.covered_by(self, other: Run) -> Run {
-  claim every entry: Entry { result.has(entry) == (@has(entry) and other.covers(entry)) }
+  claim every entry: Entry { result.has(entry) == (@has(entry) and other.keeps(entry)) }
 
   tree(@between(other.first, other.last).entries().filter(entry => other.covers(entry)))
 }

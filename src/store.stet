@@ -2,7 +2,7 @@
 // its new files and then switches its manifest to them.
 import ./entry { Entry, Key, Version }
 import ./ring { KeyRange }
-import ./run { Run, any_has }
+import ./run { Run, all_between, any_has }
 import ./segment {
   Label, Segment, SegmentId, SessionId, adds, awaits_repair, has_older_value, holds, keeps,
   loses_nothing, repairs_nothing,
@@ -61,6 +61,14 @@ pub spec fn Store.is_obsolete(self, version: Version) -> Bool {
   }
 }
 
+pub spec fn has_same_pending(a: Store, b: Store) -> Bool {
+  every session: SessionId {
+    if a.pending(session) returns in_a {
+      if b.pending(session) returns in_b { in_a == in_b }
+    }
+  }
+}
+
 pub fn Store.new() -> Store {
   claim every label: Label, entry: Entry { not result.has_held(label, entry) }
 
@@ -92,7 +100,7 @@ pub fn Store.repaired_covers(self, entry: Entry) -> Bool {
 // Saves new data, which no session has seen.
 pub fn Store.add_unrepaired(edit self, entries: [Entry]) {
   claim adds(old @segments, @segments, :unrepaired, entries)
-  claim every session: SessionId { @pending(session) == (old self).pending(session) }
+  claim has_same_pending(old self, self)
   claim (old @segments).is_prefix_of(@segments)
   claim repairs_nothing(old @segments, @segments)
 
@@ -135,9 +143,18 @@ pub fn Store.merge(edit self, ids: [SegmentId]) -> Bool {
 
 // The newest entries that are pending for a session.
 pub fn Store.pending(self, session: SessionId) -> Run {
-  claim every entry in result.entries() { holds(@segments, :pending(session), entry) }
   claim every entry: Entry {
-    if holds(@segments, :pending(session), entry) { result.covers(entry) }
+    if result.has(entry) { holds(@segments, :pending(session), entry) }
+  }
+
+  claim every entry: Entry {
+    if holds(@segments, :pending(session), entry) { result.keeps(entry) }
+  }
+
+  claim every kept: Entry, entry: Entry {
+    if result.has(kept) and keeps(@segments, :pending(session), entry) and entry.key == kept.key {
+      kept.covers(entry)
+    }
   }
 
   Run.merged(@runs(:pending(session)))
@@ -159,7 +176,7 @@ pub fn Store.split_out(edit self, session: SessionId, range: KeyRange) {
   }
 
   @remember()
-  inside = @runs(:unrepaired).map(run => run.between(range.from, range.to - 1))
+  inside = all_between(@runs(:unrepaired), range.from, range.to - 1)
   @remove(:unrepaired, inside)
   @add(:pending(session), Run.merged(inside))
 }
@@ -220,8 +237,7 @@ pub fn Store.promote(edit self, session: SessionId) {
   // An unrepaired entry stays unless one of those covers it.
   claim every entry: Entry {
     holds(@segments, :unrepaired, entry)
-      == (holds(old @segments, :unrepaired, entry)
-        and not (old self).pending(session).covers(entry))
+      == (holds(old @segments, :unrepaired, entry) and not (old self).pending(session).keeps(entry))
   }
 
   // No other session's data moves.
@@ -304,8 +320,14 @@ pub fn Store.purge(edit self, markers: [Version]) {
   }
 
   doomed = Set.of(markers.filter(marker => @objection(marker) is none))
+  found = @runs(:repaired).map(run => run.only_markers(doomed))
+  prove every entry: Entry {
+    any_has(found, entry)
+      == (holds(@segments, :repaired, entry) and entry.is_marker() and doomed.has(entry.version()))
+  }
+
   @remember()
-  @remove(:repaired, @runs(:repaired).map(run => run.only_markers(doomed)))
+  @remove(:repaired, found)
 }
 
 fn Store.remember(edit self) {
