@@ -149,6 +149,9 @@ or late:
   (rule 11).
 - A cancel keeps every entry, on disk or buffered. It relabels only its own session's pending data,
   as unrepaired, and changes no other session's outcome or pending data (rule 12).
+- The cluster finds a later stamp for a new write exactly when that write loses to one that was
+  accepted before it, whatever has been merged or purged since (rule 13). Printing the warning is
+  only tested.
 - Two stored entries with the same stamp are the same write, so comparing stamps is enough.
 
 They follow from one more rule, which is proved too: whatever a message promises is still true when
@@ -197,6 +200,7 @@ These are **only tested**:
   empties the backlog and purges every marker (rule 9). On a healthy cluster, a marker that every
   owner has repaired goes within 50 ticks. A node with no repaired markers does no extra merging or
   polling.
+- A write that loses gets its warning, in the right place, and a script without `skew` gets none.
 - A refused cancel gives the right reason. A cancel takes no time and sends no messages, and a new
   repair can start in the same tick.
 

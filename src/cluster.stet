@@ -13,7 +13,7 @@ import ./replica { gives_back_only }
 import ./ring { KeyRange, Ring }
 import ./safety { is_sound, is_true, may_be_received, step_is_sound }
 import ./schedule { Schedule }
-import ./segment { SessionId }
+import ./segment { Label, SessionId, holds }
 
 // Why a session can't be cancelled.
 pub type Refusal = not_started | over | committed
@@ -117,6 +117,7 @@ pub fn Cluster.write(edit self, id: NodeId, key: Key, take value: Text?) -> Entr
       and is_true(@nodes, :written(result))
       and result.stamp.time >= @now + @skews[id]
       and @writes.has(Accepted { entry: result, tick: @now })
+      and @is_new(result)
   }
 
   @tick()
@@ -131,9 +132,25 @@ pub fn Cluster.write(edit self, id: NodeId, key: Key, take value: Text?) -> Entr
   entry
 }
 
+// This is so of a write that has just been accepted: its writer owns the key, and has never had a
+// later stamp.
+pub spec fn Cluster.is_new(self, entry: Entry) -> Bool {
+  @ring.owns(entry.stamp.writer, entry.key)
+    and @nodes.get(entry.stamp.writer) is some(writer)
+    and writer.replica.has_had_nothing_after(entry.stamp)
+}
+
 // Whether another owner's disk has a later stamp for a new write's key, even if that owner is down
 // or isolated. The writer's own can't.
 pub fn Cluster.is_beaten(self, entry: Entry) -> Bool {
+  claim if @is_new(entry) {
+    result == any owner: NodeId, label: Label, own: Entry {
+      @ring.owns(owner, entry.key)
+        and holds(@nodes[owner].replica.store.segments, label, own)
+        and own.beats(entry)
+    }
+  }
+
   @ring.owners(entry.key)
     .any(owner => owner != entry.stamp.writer and @nodes[owner].replica.has_later(entry))
 }

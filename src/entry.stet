@@ -32,6 +32,11 @@ pub fn Entry.covers(self, other: Entry) -> Bool {
   @key == other.key and not @stamp.is_before(other.stamp)
 }
 
+// Whether this is a write to the same key as `other`, with a later stamp.
+pub spec fn Entry.beats(self, other: Entry) -> Bool {
+  @key == other.key and other.stamp.is_before(@stamp)
+}
+
 // Whether the entry is an older value, which a deletion marker with this version hides.
 pub spec fn Version.hides(self, entry: Entry) -> Bool {
   entry.key == @key and entry.value is not none and entry.stamp.is_before(@stamp)

@@ -152,7 +152,7 @@ pub fn Node.write(edit self, wall_time: Int, key: Key, take value: Text?) -> Ent
   claim result.key == key and result.value == old value
   claim holds(@replica.store.segments, :unrepaired, result)
   claim @attests(:written(result)) and result.stamp.time >= wall_time
-  claim @ring.owns(@id, key)
+  claim @ring.owns(@id, key) and @replica.has_had_nothing_after(result.stamp)
 
   owners = @ring.owners(key)
   if not owners.has(@id) { panic("a write goes to one of its key's owners") }

@@ -172,6 +172,9 @@ pub fn Replica.read(self, key: Key) -> Text? {
 // Whether the disk has a value or a marker for this write's key with a later stamp. Unless a clock
 // has been skewed, the clock alone shows that it hasn't.
 pub fn Replica.has_later(self, entry: Entry) -> Bool {
+  claim result
+    == any label: Label, own: Entry { holds(@store.segments, label, own) and own.beats(entry) }
+
   entry.stamp.time <= @clock
     and @store.newest(entry.key) is some(own)
     and entry.stamp.is_before(own.stamp)
@@ -185,7 +188,7 @@ pub fn Replica.write(edit self, now: Int, key: Key, take value: Text?) -> Entry 
   claim result.stamp.time > old @clock and @attests(:written(result))
 
   // It loses to nothing that's here already, or that was stamped before `now` anywhere else.
-  claim @is_newest(result) and result.stamp.time >= now
+  claim @is_newest(result) and result.stamp.time >= now and @has_had_nothing_after(result.stamp)
   claim loses_nothing(old @store.segments, @store.segments)
   claim repairs_nothing(old @store.segments, @store.segments)
 

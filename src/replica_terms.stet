@@ -15,6 +15,13 @@ pub spec fn Replica.is_newest(self, entry: Entry) -> Bool {
   }
 }
 
+// No entry that has ever been on this disk has a later stamp, whatever its key.
+pub spec fn Replica.has_had_nothing_after(self, stamp: Stamp) -> Bool {
+  every label: Label, entry: Entry {
+    if @store.has_held(label, entry) { not stamp.is_before(entry.stamp) }
+  }
+}
+
 pub spec fn Replica.has_heard(self, fact: Fact) -> Bool { any_states(@heard, fact) }
 
 pub spec fn Replica.knows(self, fact: Fact) -> Bool { @has_heard(fact) or @attests(fact) }

@@ -159,3 +159,23 @@ pub proof fn a_closed_session_is_pending_nowhere(cluster: Cluster, id: SessionId
     not holds(cluster.nodes[node].replica.store.segments, :pending(id), entry)
   }
 }
+
+// Rule 13: a new write is warned of if it loses to one that was accepted before it. That one is
+// still on a disk, since the new write's node would have repaired any marker that was purged.
+pub proof fn a_write_that_loses_is_warned_of(cluster: Cluster, entry: Entry, earlier: Accepted) {
+  require cluster.is_new(entry), cluster.writes.has(earlier), earlier.entry.beats(entry)
+  claim if cluster.is_beaten(entry) returns is_warned_of { is_warned_of }
+
+  an_accepted_write_was_stored(cluster, earlier.entry)
+  no_write_is_lost(cluster, earlier.entry.stamp.writer, earlier.entry)
+}
+
+// Rule 13: no other write is warned of.
+pub proof fn a_warning_is_never_false(cluster: Cluster, entry: Entry) {
+  require cluster.is_new(entry)
+  claim if cluster.is_beaten(entry) {
+    any earlier: Entry {
+      is_true(cluster.nodes, :written(earlier)) and earlier.beats(entry)
+    }
+  }
+}
