@@ -1,12 +1,7 @@
 # Notes
 
 ## Open questions about the spec
-- Should `cancel` do anything for a session that has committed, but is still pending on an owner? The
-  ticket would have its data labeled unrepaired, but another owner may have repaired it already, and
-  the next session would hand it back to that owner (rule 6). Even before any owner has heard, the
-  commit is saved, sent and counted toward its round (rule 10). So that cancel is refused, and the
-  keys stay blocked until the owner hears from the coordinator. It could instead finish the commit on
-  every owner, which would free them safely, but would leave the session listed as committed.
+None.
 
 ## Rules that must always hold
 1. Data is labeled repaired only when every owner has durably received it.
@@ -39,9 +34,8 @@
 - A write is accepted once one owner has it on disk. The others get one copy each, which they buffer
   in memory until they write, join or commit a session, or have 16. Only a repair makes up for a
   lost one.
-- Of two writes to a key, the one with the later stamp wins.
 - A stamp's time is the writer's clock, moved past any stamp that it has seen and not lost or
-  refused. Between equal times, the node with the higher number wins.
+  refused.
 - An owner refuses any copy that's no newer than the latest marker it has repaired, whatever its key.
   It also refuses one if it has repaired that write, or a later one to the same key.
 - Unanswered requests are sent again every 10 ticks, and a session or a purge poll gives up after
@@ -52,7 +46,7 @@
   contradict a commit. Every other repair of those keys fails until the coordinator restarts, or the
   session is cancelled.
 - A cancel of a session that has committed, and is still pending on an owner, prints
-  `Refused: n0#3 has committed`.
+  `Refused: n0#3 has committed`, because a cancel never commits anything.
 - A session's number in `cancel` may be of any size, and may have leading zeros, as a node's may.
 - A node merges by itself when it has four segments with one label and a similar size. Without a
   schedule it purges only when told to. A typed `purge` restarts a poll that's under way.

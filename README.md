@@ -58,10 +58,11 @@ Every tick is simulated, so billions of them take minutes. `--heal` waits out th
 | `segments` | Lists every segment |
 
 ## Writes that lose
-Of two writes to a key, the one with the later stamp wins, and between equal times the higher node's.
-Once `skew` has been used, that may be the one that was made first, even on nodes that were never
-skewed, since a node's clock moves past the stamps that it sees. So if a `put` or a `delete` is
-accepted while any owner's disk has a value or a marker for its key with a later stamp, it prints:
+Of two writes to a key, the one with the later stamp wins, and between equal times the higher
+node's. Once `skew` has been used, that may be the one that was made first, even on nodes that were
+never skewed, since a node's clock moves past the stamps that it sees. So if a `put` or a `delete`
+is accepted while any owner's disk has a value or a marker for its key with a later stamp, it
+prints:
 
     Warning: the write to key 25 on n3 loses to an earlier one with a later stamp
 
@@ -90,8 +91,11 @@ overdue when more than twice TICKS have passed since then, or since the schedule
 later.
 
 Markers don't wait for rounds. With all its owners up and connected on a faultless network, a marker
-that they've all repaired is gone within 50 ticks. Nodes look at their repaired markers every 10
-ticks, so 20,000 that wait 100,000 ticks for a crashed owner take about half a minute to simulate.
+that they've all repaired is gone within 50 ticks.
+
+A schedule takes about twice as long to simulate for twice the data, with pieces of any size and
+even while an owner is down. The exception is markers that were already repaired when an owner went
+down. Each is asked about again every 200 ticks, so 100,000 that wait 100,000 ticks take about 20 s.
 
 ## Cancelling a session
 A stuck session blocks every other repair of its keys. `cancel n0#3` has each owner label its pending
@@ -119,6 +123,9 @@ the owners promote their pending data. If the session fails, they label it unrep
 **A purge** needs no grace period (src/purge.stet). An owner that repairs a marker drops the
 unrepaired values under it, and refuses late copies of them. Repaired values under it never travel,
 and go in an ordinary merge. A node purges the marker once every owner says that it's done with both.
+
+**A segment** is a tree of small leaves (src/run.stet). One that replaces others shares the leaves
+that don't change, so splitting, merging, purging and auditing don't read or copy the rest.
 
 src/node.stet has the rules that a node follows, src/schedule.stet says which piece is due, and
 src/cluster.stet is the simulator.
@@ -183,8 +190,8 @@ don't say that none panics or that a session or a poll ever finishes. They end a
 they don't cover reading a script, passing its commands to the cluster, or what the reports say.
 
 These are **checked at run time**:
-- After every step of every run, src/audit.stet looks for a breach of rules 1 to 5, on the disks and
-  in the buffers.
+- After every step of every run, src/audit.stet looks for a breach of rules 1 to 5, in what that
+  step changed on the disks and in the buffers.
 - A coordinator panics if an entry that it fetched isn't the version that it chose. The proofs about
   deliveries, and those of the whole cluster, rely on that check.
 - A node panics if a scheduled piece starts before it's due, or ends before it started. The proof of
@@ -201,6 +208,8 @@ These are **only tested**:
   owner has repaired goes within 50 ticks. A node with no repaired markers does no extra merging or
   polling.
 - A write that loses gets its warning, in the right place, and a script without `skew` gets none.
+- A schedule's time grows in step with its data (test/growth.sh).
+- Lost output ends the command with 3, even if it's the help.
 - A refused cancel gives the right reason. A cancel takes no time and sends no messages, and a new
   repair can start in the same tick.
 

@@ -66,7 +66,7 @@ pub fn Run.of(entries: [Entry]) -> Run {
   tree(newest_in_order(entries))
 }
 
-// Keeps the newest entry for each key.
+// Keeps the newest entry for each key. A branch whose keys no other run reaches is shared whole.
 pub fn Run.merged(runs: [Run]) -> Run {
   claim every kept: Entry {
     if result.has(kept) { any_has(runs, kept) }
@@ -92,12 +92,14 @@ pub fn Run.merged(runs: [Run]) -> Run {
   join(Run.merged(lows), Run.merged(highs))
 }
 
+// Where the runs' keys divide, taken all together.
 fn middle_of(runs: [Run]) -> Key {
   var first = runs[0].first, last = runs[0].last
   for run in runs { (first, last) = (min(first, run.first), max(last, run.last)) }
   fork_key(first, last)
 }
 
+// Each run's entries from `first` to `last`, including both.
 pub fn all_between(runs: [Run], first: Int, last: Int) -> List<Run> {
   claim every entry: Entry {
     any_has(result, entry) == (any_has(runs, entry) and first <= entry.key <= last)

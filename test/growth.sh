@@ -1,14 +1,14 @@
 #!/bin/bash
 # Checks that a schedule's time grows in step with its data, for each mix of work, fault and
-# schedule. One run of the built program, $PROGRAM, on 16 times the keys should take about as long as
-# 16 small runs. It compares processor time, so the machine's speed and load matter little.
+# schedule. One run of the built program, $PROGRAM, on 16 times the keys should take about as long
+# as 16 small runs. It compares processor time, so the machine's speed and load matter little.
 set -eu
 
 small=3000
 scale=16
 most=3  # how many times longer than the small runs the large one may take
 
-# The first of these many keys, in an order that jumps about.
+# scattered KEYS COUNT prints COUNT different keys below KEYS, in an order that jumps about.
 scattered() { seq 0 $(($2 - 1)) | awk -v keys="$1" '{ print $1 * 7919 % keys }'; }
 
 script() {
