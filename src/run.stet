@@ -56,14 +56,16 @@ spec fn is_in_order(entries: [Entry]) -> Bool {
 }
 
 // Keeps the newest entry for each key.
-pub fn Run.of(entries: [Entry]) -> Run {
+pub fn Run.of(take entries: List<Entry>) -> Run {
   claim every kept: Entry {
-    if result.has(kept) { entries.has(kept) }
+    if result.has(kept) { (old entries).has(kept) }
   }
 
-  claim every given in entries { result.keeps(given) }
+  claim every given in old entries { result.keeps(given) }
 
-  tree(newest_in_order(entries))
+  // A leaf takes the list, where a tree has to copy it.
+  newest = newest_in_order(entries)
+  if newest.size <= leaf_capacity { leaf(newest) } else { tree(newest) }
 }
 
 // Keeps the newest entry for each key. A branch whose keys no other run reaches is shared whole.
@@ -241,14 +243,15 @@ fn Run.branch_for(self, first: Key, last: Key) -> Run? {
   }
 }
 
-fn newest_in_order(entries: [Entry]) -> List<Entry> {
+fn newest_in_order(take entries: List<Entry>) -> List<Entry> {
   claim is_in_order(result)
-  claim every kept in result { entries.has(kept) }
-  claim every given in entries { result.any(kept => kept.covers(given)) }
+  claim every kept in result { (old entries).has(kept) }
+  claim every given in old entries { result.any(kept => kept.covers(given)) }
 
-  ordered = entries.sorted_by(entry => entry.key)
+  entries.sort_by(entry => entry.key)
+  spec ordered = entries
   var newest = List<Entry>()
-  for at, entry in ordered {
+  for at, entry in take entries {
     invariant every kept in newest { ordered[..at].has(kept) }
     invariant every given in ordered[..at] { newest.any(kept => kept.covers(given)) }
 
