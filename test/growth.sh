@@ -6,7 +6,10 @@ set -eu
 
 small=3000
 scale=16
-most=3  # how many times longer than the small runs the large one may take
+
+# How many times longer than the small runs the large one may take. Quadratic work approaches 16.
+# Scattered writes reach 2 to 3, since in a large store each has a leaf of its own to rebuild.
+most=4
 
 # scattered KEYS COUNT prints COUNT different keys below KEYS, in an order that jumps about.
 scattered() { seq 0 $(($2 - 1)) | awk -v keys="$1" '{ print $1 * 7919 % keys }'; }
