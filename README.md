@@ -138,7 +138,7 @@ used, a write can lose to a value or a deletion that was made before it, even on
 never skewed. That's warned of, and no proof or check counts it as a lost write.
 
 These are **proved of the whole cluster** (src/rules.stet), for any number of nodes, after any
-commands and crashes, with or without a schedule (rule 8), and whichever messages are lost, repeated
+commands and crashes, with or without a schedule, and whichever messages are lost, repeated
 or late:
 - If a node has labeled an entry repaired, every owner has had that very entry on disk (rule 1).
 - A write is saved on its writer's disk when it's accepted. An entry stays on a disk until a later
@@ -153,11 +153,11 @@ or late:
   An undecided session fails as cancelled, and a failed one keeps its reason. A refused cancel
   changes nothing.
 - After a cancel that works, no node is ever in that session again, or has anything pending for it
-  (rule 11).
+  (rule 10).
 - A cancel keeps every entry, on disk or buffered. It relabels only its own session's pending data,
-  as unrepaired, and changes no other session's outcome or pending data (rule 12).
+  as unrepaired, and changes no other session's outcome or pending data (rules 3 and 10).
 - The cluster finds a later stamp for a new write exactly when that write loses to one that was
-  accepted before it, whatever has been merged or purged since (rule 13). Printing the warning is
+  accepted before it, whatever has been merged or purged since (rule 11). Printing the warning is
   only tested.
 - Two stored entries with the same stamp are the same write, so comparing stamps is enough.
 
@@ -174,7 +174,7 @@ These are **proved of one node**:
 - An owner confirms a delivery only when all of it is on disk. A commit is saved only when every
   owner has confirmed, and nothing but a commit labels data repaired. An owner that's told that a
   session failed keeps every entry.
-- A session's saved outcome never changes (rule 10). A coordinator that restarts fails its undecided
+- A session's saved outcome never changes (rule 9). A coordinator that restarts fails its undecided
   sessions.
 - A crash keeps all that's on disk: the segments, the outcomes, which sessions the node has joined
   or left, the schedule's rounds, its clock, and the time up to which it refuses late copies. It
@@ -204,7 +204,7 @@ These are **only tested**:
 - The reports are right, including the backlog and which markers can be purged.
 - The audit notices a breach, and the command then exits with 1.
 - A schedule starts and retries its pieces on time. Once writes stop and faults heal, it alone
-  empties the backlog and purges every marker (rule 9). On a healthy cluster, a marker that every
+  empties the backlog and purges every marker (rule 8). On a healthy cluster, a marker that every
   owner has repaired goes within 50 ticks. A node with no repaired markers does no extra merging or
   polling.
 - A write that loses gets its warning, in the right place, and a script without `skew` gets none.

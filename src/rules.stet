@@ -150,7 +150,7 @@ pub proof fn an_arc_is_as_repaired_as_it_says(
   }
 }
 
-// Rule 11: a cancel that isn't refused closes its session, and every step keeps it closed. So from
+// Rule 10: a cancel that isn't refused closes its session, and every step keeps it closed. So from
 // then on, no node is in that session or has anything pending for it.
 pub proof fn a_closed_session_is_pending_nowhere(cluster: Cluster, id: SessionId, node: NodeId) {
   require is_closed(cluster.nodes, id), node < cluster.nodes.size
@@ -160,7 +160,7 @@ pub proof fn a_closed_session_is_pending_nowhere(cluster: Cluster, id: SessionId
   }
 }
 
-// Rule 13: a new write is warned of if it loses to one that was accepted before it. That one is
+// Rule 11: a new write is warned of if it loses to one that was accepted before it. That one is
 // still on a disk, since the new write's node would have repaired any marker that was purged.
 pub proof fn a_write_that_loses_is_warned_of(cluster: Cluster, entry: Entry, earlier: Accepted) {
   require cluster.is_new(entry), cluster.writes.has(earlier), earlier.entry.beats(entry)
@@ -170,7 +170,7 @@ pub proof fn a_write_that_loses_is_warned_of(cluster: Cluster, entry: Entry, ear
   no_write_is_lost(cluster, earlier.entry.stamp.writer, earlier.entry)
 }
 
-// Rule 13: no other write is warned of.
+// Rule 11: no other write is warned of.
 pub proof fn a_warning_is_never_false(cluster: Cluster, entry: Entry) {
   require cluster.is_new(entry)
   claim if cluster.is_beaten(entry) {
