@@ -38,6 +38,44 @@ test "a script comes from a file, and one that can't be used exits with 2" with 
   })
 }
 
+test "a script in a folder may have comments and blank lines" with scenarios {
+  text = """
+    # A crash loses a buffered copy, and a repair brings it back.
+
+    put 7 tea
+    wait 1
+    crash n1
+    restart n1
+    get 7
+    repair 7
+    wait 10
+    get 7
+    sessions
+
+    """
+  stdout = """
+    Key 7: n0 has "tea", n1 has nothing, n2 has "tea"
+    Key 7: n0 has "tea", n1 has "tea", n2 has "tea"
+    Sessions: 1 committed, 0 failed, 0 undecided
+      session  keys  started  outcome
+      n0#1     7..8  2        committed: compared 1 key, delivered 1
+
+    """
+  scenarios.run(main, autostart: false, files: [("scripts/lost-copy.txt", text)], () => {
+    expect run_command("run scripts/lost-copy.txt") == CommandResult { stdout }
+  })
+}
+
+test "more owners than nodes exits with 2, in a script or in the options" with scenarios {
+  problem = "a cluster needs 1 <= owners <= nodes <= keys"
+  with_tool(() => {
+    expect run_command("run", input: "cluster nodes=2 owners=3\nstatus\n")
+      == CommandResult { exit_code: 2, stderr: "repairsim: line 1: {problem}\n" }
+    result = run_command("simulate --nodes 2 --owners 3")
+    expect result.exit_code == 2 and result.stderr.contains(problem)
+  })
+}
+
 test "a reader that goes away ends the tool with 141" with scenarios {
   with_tool(() => {
     process = start_command("run in")
@@ -70,6 +108,28 @@ test "a simulation's script runs again with the same result" with scenarios {
     expect run_command("run", input: printed) == run_command("simulate --seed 7")
     expect run_command("simulate --seed 8") != run_command("simulate --seed 7")
     expect run_command("simulate --nodes 2 --owners 3").exit_code == 2
+  })
+}
+
+test "a simulation of no steps has just its setup and its healing" with scenarios {
+  stdout = """
+    cluster nodes=2 owners=2 keys=8 seed=1
+    network drop=10 duplicate=5 delay=5
+    schedule every=40
+    schedule off
+    network
+    wait 225
+    repair
+    wait 10
+    merge
+    purge
+    wait 10
+    status
+
+    """
+  with_tool(() => {
+    expect run_command("simulate --nodes 2 --keys 8 --steps 0 --schedule 40 --heal --print-script")
+      == CommandResult { stdout }
   })
 }
 

@@ -229,6 +229,40 @@ test "a cancel is refused once its session has committed, and the last owner sti
   )
 }
 
+test "a refusal names its session without leading zeros" with scenarios {
+  expect_output(
+    [
+      "cluster nodes=2",
+      "delete 1",
+      "repair 1",
+      "wait 4",
+      "crash n1",
+      "wait 1",
+      "cancel n00#001",
+      "markers",
+      "restart n1",
+      "wait 15",
+      "cancel n0#1",
+      "cancel n01#007",
+      "cancel n0#99999999999999999999",
+    ],
+    [
+      "Refused: n0#1 has committed",
+      "Deletion markers: 0 of 1 can be purged",
+      "  key  deleted  held by  can be purged",
+      "  1    1        n0 n1    no: n1 hasn't repaired it",
+      "Refused: n0#1 is over",
+      "Refused: there's no session n1#7",
+      "Refused: there's no session n0#99999999999999999999",
+    ],
+  )
+}
+
+test "a number that no session could reach is printed as it was typed" with scenarios {
+  name = "n01#099999999999999999999"
+  expect_output(["cancel {name}"], ["Refused: there's no session {name}"])
+}
+
 test "a session's number has no upper limit" with scenarios {
   name = each("n0#9223372036854775807", "n0#9223372036854775808")
   expect_output(["cancel {name}"], ["Refused: there's no session {name}"])

@@ -33,6 +33,65 @@ test "a deletion that a node missed reaches it, and stays deleted after the purg
   )
 }
 
+test "a marker's report follows it from the deletion to the last owner's purge" with scenarios {
+  expect_output(
+    [
+      "cluster nodes=2 keys=4",
+      "put 1 tea",
+      "repair",
+      "wait 10",
+      "delete 1",
+      "wait 1",
+      "markers",
+      "repair",
+      "wait 10",
+      "markers",
+      "merge on n0",
+      "markers",
+      "merge",
+      "isolate n1",
+      "markers",
+      "rejoin n1",
+      "crash n1",
+      "markers",
+      "restart n1",
+      "markers",
+      "purge on n0",
+      "wait 10",
+      "markers",
+      "purge",
+      "wait 10",
+      "markers",
+      "get 1",
+    ],
+    [
+      "Deletion markers: 0 of 1 can be purged",
+      "  key  deleted  held by  can be purged",
+      "  1    12       n0       no: it isn't repaired",
+      "Deletion markers: 0 of 1 can be purged",
+      "  key  deleted  held by  can be purged",
+      "  1    12       n0 n1    no: n0 holds an older value",
+      "Deletion markers: 0 of 1 can be purged",
+      "  key  deleted  held by  can be purged",
+      "  1    12       n0 n1    no: n1 holds an older value",
+      "Deletion markers: 0 of 1 can be purged",
+      "  key  deleted  held by  can be purged",
+      "  1    12       n0 n1    no: n1 is isolated",
+      "Deletion markers: 0 of 1 can be purged",
+      "  key  deleted  held by  can be purged",
+      "  1    12       n0 n1    no: n1 is down",
+      "Deletion markers: 1 of 1 can be purged",
+      "  key  deleted  held by  can be purged",
+      "  1    12       n0 n1    yes",
+      "Deletion markers: 1 of 1 can be purged",
+      "  key  deleted  held by  can be purged",
+      "  1    12       n1       yes",
+      "Deletion markers: 0 of 0 can be purged",
+      "Key 1: n0 has nothing, n1 has nothing",
+    ],
+  )
+}
+
 test "a marker can't be purged while an owner is down" with scenarios {
   expect_in_output(["delete 1", "repair", "wait 10", "crash n1", "markers"], "no: n1 is down")
 }

@@ -20,6 +20,49 @@ test "each way for a session to end is reported" with scenarios {
   )
 }
 
+test "of two sessions for one key, one commits, and the status counts both" with scenarios {
+  expect_output(
+    ["cluster nodes=2 keys=4", "put 1 a", "repair 1", "repair 1 on n1", "wait 10", "status"],
+    [
+      "Tick 11: 9 messages sent, 0 dropped, 0 markers purged",
+      "Sessions: 1 committed, 1 failed, 0 undecided",
+      "  session  keys  started  outcome",
+      "  n0#1     1..2  1        committed: compared 1 key, delivered 0",
+      "  n1#1     1..2  1        failed: n0 was in another session",
+      "Backlog: 0 keys to repair",
+      "Keys on each node:",
+      "  node  state  buffered  unrepaired  pending  repaired",
+      "  n0    up     0         0           0        1",
+      "  n1    up     0         0           0        1",
+      "Deletion markers: 0 of 0 can be purged",
+    ],
+  )
+}
+
+test "a session splits its range out of a segment, and promotes just that" with scenarios {
+  expect_output(
+    [
+      "cluster nodes=1 keys=10",
+      "put 0..3 a",
+      "repair 1..3",
+      "wait 1",
+      "segments",
+      "wait 10",
+      "segments",
+    ],
+    [
+      "Segments: 2",
+      "  node  segment  label         keys  entries",
+      "  n0    1        unrepaired    0..1  1",
+      "  n0    6        pending n0#1  1..3  2",
+      "Segments: 2",
+      "  node  segment  label       keys  entries",
+      "  n0    1        unrepaired  0..1  1",
+      "  n0    8        repaired    1..3  2",
+    ],
+  )
+}
+
 test "a session sends a lost request again, until its time is up" with scenarios {
   (ticks, outcome) = each((1, "committed: "), (189, "committed: "), (190, "no answer from n2"))
   expect_in_output(

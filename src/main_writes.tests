@@ -35,6 +35,35 @@ test "a command goes to an owner that's up, or is refused" with scenarios {
   )
 }
 
+test "a range is refused only in the arcs where no owner can take it" with scenarios {
+  expect_output(
+    [
+      "cluster nodes=3 owners=2 keys=6",
+      "crash n0",
+      "crash n1",
+      "put 0..6 a",
+      "merge on n0",
+      "purge on n1",
+      "repair 0..2 on n2",
+      "repair on n2",
+      "sessions",
+      "get 3..5",
+    ],
+    [
+      "Refused for keys 0..2: every owner is down",
+      "Refused: n0 is down",
+      "Refused: n1 is down",
+      "Refused for keys 0..2: n2 isn't an owner",
+      "Sessions: 0 committed, 0 failed, 2 undecided",
+      "  session  keys  started  outcome",
+      "  n2#1     2..4  4        undecided: running",
+      "  n2#2     4..6  4        undecided: running",
+      `Key 3: n1 is down, n2 has "a"`,
+      `Key 4: n2 has "a", n0 is down`,
+    ],
+  )
+}
+
 test "a crash loses a node's copies until it has 16" with scenarios {
   (copies, kept) = each((15, "nothing"), (16, `"tea"`))
   expect_output(
