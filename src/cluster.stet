@@ -1,5 +1,13 @@
-// The simulator: nodes, the network between them, and a clock. The audit checks each step that a
-// node takes, and any call here fails with its Violation if a rule is broken.
+// The simulator: nodes, the network between them, and a clock.
+//
+// In each step one node acts, and `step_keeps_the_rules` proves that the claims below still hold.
+// That can't be left to a helper, since they have to hold before another method is called.
+//
+// The audit then checks each step that could change a segment or a buffer, and any call here fails
+// with its Violation if a rule is broken. A merge ends with `finish_merge`, and any other step with
+// `finish_step`, unless a comment says why not.
+part cluster_terms
+
 import ./audit { Audit }
 import ./coverage {
   Accepted, all_started_by, misses_nothing, new_write_is_not_missed, record_of, step_misses_nothing,
@@ -8,10 +16,10 @@ import ./entry { Entry, Key, NodeId }
 import ./fact { Fact, any_states, states }
 import ./message { Envelope }
 import ./network { Faults, Network }
-import ./node { Node, Record }
-import ./replica { gives_back_only }
+import ./node { Node, Record, starts_only_at }
+import ./replica { gives_back_only, joins_nothing, joins_with_everything }
 import ./ring { KeyRange, Ring }
-import ./safety { is_sound, is_true, may_be_received, step_is_sound }
+import ./safety { is_sound, is_step, is_true, may_be_received, step_is_sound }
 import ./schedule { Schedule }
 import ./segment { Label, SessionId, holds }
 
@@ -48,28 +56,6 @@ pub type Cluster {
       if is_closed(old @nodes, id) { is_closed(@nodes, id) }
     }
   }
-
-// The session has started, and each of its owners has heard its outcome.
-pub spec fn is_closed(nodes: [Node], id: SessionId) -> Bool {
-  record_of(nodes, id) is not none and every owner in 0..nodes.size {
-    if nodes[id.coordinator].has_invited(owner, id) { nodes[owner].replica.closed.has(id) }
-  }
-}
-
-spec fn have_closed(nodes: [Node], owners: [NodeId], id: SessionId) -> Bool {
-  every owner in owners { owner < nodes.size and nodes[owner].replica.closed.has(id) }
-}
-
-// No entry is lost, and every other session has the same outcome and the same pending data.
-spec fn changes_only(before: [Node], after: [Node], id: SessionId) -> Bool {
-  after.size == before.size
-    and (every other: SessionId {
-      other == id or record_of(after, other) == record_of(before, other)
-    })
-    and every node in 0..before.size {
-      gives_back_only(before[node].replica, after[node].replica, id)
-    }
-}
 
 pub fn Cluster.new(ring: Ring, seed: Int) -> Cluster {
   Cluster {
@@ -121,23 +107,14 @@ pub fn Cluster.write(edit self, id: NodeId, key: Key, take value: Text?) -> Entr
   }
 
   @tick()
-  spec before = @nodes
+  spec before = self
   entry = @nodes[id].write(@now + @skews[id], key, value)
-  proof step_is_sound(@ring, before, @nodes, id)
-  proof step_misses_nothing(@ring, before, @nodes, id, @writes, @now)
+  proof step_keeps_the_rules(before, @nodes, id)
   spec write = Accepted { entry, tick: @now }
   proof new_write_is_not_missed(@nodes, @writes, write)
   @writes = proof_only(@writes + [write])
   @finish_step(id)
   entry
-}
-
-// This is so of a write that has just been accepted: its writer owns the key, and has never had a
-// later stamp.
-pub spec fn Cluster.is_new(self, entry: Entry) -> Bool {
-  @ring.owns(entry.stamp.writer, entry.key)
-    and @nodes.get(entry.stamp.writer) is some(writer)
-    and writer.replica.has_had_nothing_after(entry.stamp)
 }
 
 // Whether another owner's disk has a later stamp for a new write's key, even if that owner is down
@@ -161,18 +138,17 @@ pub fn Cluster.start_repair(edit self, id: NodeId, range: KeyRange) {
   _ = @nodes[id].start_repair(@now, range)
 
   // A new session has chosen nothing yet.
-  proof step_is_sound(@ring, old @nodes, @nodes, id)
-  proof step_misses_nothing(@ring, old @nodes, @nodes, id, @writes, @now)
+  proof step_keeps_the_rules(old self, @nodes, id)
   @finish_step(id)
 }
 
-// This reaches every node, even one that's down.
+// This reaches every node, even one that's down. It changes only their rounds and sends nothing, so
+// there's no step to finish.
 pub fn Cluster.set_schedule(edit self, schedule: Schedule?) {
   for id in 0..@ring.nodes {
-    spec before = @nodes
+    spec before = self
     @nodes[id].set_schedule(@now, schedule)
-    proof step_is_sound(@ring, before, @nodes, id)
-    proof step_misses_nothing(@ring, before, @nodes, id, @writes, @now)
+    proof step_keeps_the_rules(before, @nodes, id)
   }
 }
 
@@ -200,9 +176,9 @@ pub fn Cluster.cancel(edit self, id: SessionId) -> Refusal? {
   // Any owner may have repaired the data, or be about to, so no other may give it back.
   if record.outcome is some(:committed(_)) { return :committed }
 
+  // This only saves the outcome and sends nothing, so there's no step to finish.
   @nodes[id.coordinator].cancel(@now, id)
-  proof step_is_sound(@ring, old @nodes, @nodes, id.coordinator)
-  proof step_misses_nothing(@ring, old @nodes, @nodes, id.coordinator, @writes, @now)
+  proof step_keeps_the_rules(old self, @nodes, id.coordinator)
 
   // An owner that hasn't joined is told too, so that a late request can't make it join.
   @abort_on(@ring.owners(record.range.from), id)
@@ -219,10 +195,11 @@ fn Cluster.abort_on(edit self, owners: [NodeId], id: SessionId) {
     invariant have_closed(@nodes, owners[..at], id)
     invariant changes_only(old @nodes, @nodes, id)
 
-    spec before = @nodes
+    spec before = self
     @nodes[owner].receive(@now, id.coordinator, :abort(id))
-    proof step_is_sound(@ring, before, @nodes, owner)
-    proof step_misses_nothing(@ring, before, @nodes, owner, @writes, @now)
+    proof step_keeps_the_rules(before, @nodes, owner)
+
+    // An abort leaves the buffer alone and a cancel sends nothing, so only the disk needs a look.
     @audit.observe(owner, @nodes[owner].replica.store.segments)
   }
 }
@@ -233,8 +210,7 @@ pub fn Cluster.start_purge(edit self, id: NodeId) {
   @nodes[id].start_purge(@now)
 
   // Asking changes no disk.
-  proof step_is_sound(@ring, old @nodes, @nodes, id)
-  proof step_misses_nothing(@ring, old @nodes, @nodes, id, @writes, @now)
+  proof step_keeps_the_rules(old self, @nodes, id)
   @finish_step(id)
 }
 
@@ -242,9 +218,8 @@ pub fn Cluster.merge_all(edit self, id: NodeId) {
   require not @down.has(id)
 
   @nodes[id].merge_all()
-  proof step_is_sound(@ring, old @nodes, @nodes, id)
-  proof step_misses_nothing(@ring, old @nodes, @nodes, id, @writes, @now)
-  @audit.observe_merge(id, @nodes[id].replica.store.segments)
+  proof step_keeps_the_rules(old self, @nodes, id)
+  @finish_merge(id)
 }
 
 pub fn Cluster.crash(edit self, id: NodeId) {
@@ -252,8 +227,7 @@ pub fn Cluster.crash(edit self, id: NodeId) {
   @nodes[id].crash()
 
   // Nothing that a node has said depends on its memory.
-  proof step_is_sound(@ring, old @nodes, @nodes, id)
-  proof step_misses_nothing(@ring, old @nodes, @nodes, id, @writes, @now)
+  proof step_keeps_the_rules(old self, @nodes, id)
   @finish_step(id)
 }
 
@@ -262,8 +236,7 @@ pub fn Cluster.restart(edit self, id: NodeId) {
   @nodes[id].restart(@now)
 
   // A restart fails only sessions that had no outcome, so it takes nothing back.
-  proof step_is_sound(@ring, old @nodes, @nodes, id)
-  proof step_misses_nothing(@ring, old @nodes, @nodes, id, @writes, @now)
+  proof step_keeps_the_rules(old self, @nodes, id)
   @finish_step(id)
 }
 
@@ -288,7 +261,9 @@ fn Cluster.tick(edit self) {
   }
 
   for id in 0..@ring.nodes {
-    if not @down.has(id) { @tick_node(id) }
+    if @down.has(id) { continue }
+    @tick_node(id)
+    @merge_in_background(id)
   }
 }
 
@@ -303,26 +278,31 @@ fn Cluster.deliver(edit self, take envelope: Envelope) {
   proof may_be_received(@ring, @nodes, envelope)
   Envelope { from, to, message } = take envelope
   @nodes[to].receive(@now, from, message)
-  proof step_is_sound(@ring, old @nodes, @nodes, to)
-  proof step_misses_nothing(@ring, old @nodes, @nodes, to, @writes, @now)
+  proof step_keeps_the_rules(old self, @nodes, to)
   @finish_step(to)
 }
 
 fn Cluster.tick_node(edit self, id: NodeId) {
   @nodes[id].tick(@now)
-  proof step_is_sound(@ring, old @nodes, @nodes, id)
-  proof step_misses_nothing(@ring, old @nodes, @nodes, id, @writes, @now)
+  proof step_keeps_the_rules(old self, @nodes, id)
   @finish_step(id)
-
-  spec before = @nodes
-  @nodes[id].merge_in_background(@now)
-  proof step_is_sound(@ring, before, @nodes, id)
-  proof step_misses_nothing(@ring, before, @nodes, id, @writes, @now)
-  @audit.observe_merge(id, @nodes[id].replica.store.segments)
 }
 
+fn Cluster.merge_in_background(edit self, id: NodeId) {
+  @nodes[id].merge_in_background(@now)
+  proof step_keeps_the_rules(old self, @nodes, id)
+  @finish_merge(id)
+}
+
+// Audits the node's buffer and disk, and sends the messages that were waiting for its changes.
 fn Cluster.finish_step(edit self, id: NodeId) {
   @audit.observe_buffer(id, @nodes[id].replica.buffer)
   @audit.observe(id, @nodes[id].replica.store.segments)
   for envelope in take @nodes[id].take_outbox() { @network.send(@now, envelope) }
+}
+
+// A merge sends nothing and leaves the buffer alone. It has an audit of its own, since it may drop
+// a repaired entry for a newer one, as no other step may, and it mustn't change any label.
+fn Cluster.finish_merge(edit self, id: NodeId) {
+  @audit.observe_merge(id, @nodes[id].replica.store.segments)
 }
