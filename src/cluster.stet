@@ -24,7 +24,7 @@ import ./schedule { Schedule }
 import ./segment { Label, SessionId, holds }
 
 // Why a session can't be cancelled.
-pub type Refusal = not_started | over | committed
+pub type CancelRefusal = not_started | over | committed
 
 pub type Cluster {
   pub readonly ring: Ring,
@@ -103,7 +103,7 @@ pub fn Cluster.write(edit self, id: NodeId, key: Key, take value: Text?) -> Entr
       and is_true(@nodes, :written(result))
       and result.stamp.time >= @now + @skews[id]
       and @writes.has(Accepted { entry: result, tick: @now })
-      and @is_new(result)
+      and @is_latest_write_of_an_owner(result)
   }
 
   @tick()
@@ -120,7 +120,7 @@ pub fn Cluster.write(edit self, id: NodeId, key: Key, take value: Text?) -> Entr
 // Whether another owner's disk has a later stamp for a new write's key, even if that owner is down
 // or isolated. The writer's own can't.
 pub fn Cluster.is_beaten(self, entry: Entry) -> Bool {
-  claim if @is_new(entry) {
+  claim if @is_latest_write_of_an_owner(entry) {
     result == any owner: NodeId, label: Label, own: Entry {
       @ring.owns(owner, entry.key)
         and holds(@nodes[owner].replica.store.segments, label, own)
@@ -153,7 +153,7 @@ pub fn Cluster.set_schedule(edit self, schedule: Schedule?) {
 }
 
 // Fails a session and frees its keys, or says why not. This reaches a node even if it's down.
-pub fn Cluster.cancel(edit self, id: SessionId) -> Refusal? {
+pub fn Cluster.cancel(edit self, id: SessionId) -> CancelRefusal? {
   spec was = record_of(old @nodes, id)
   spec was_pending = any node in old @nodes { node.replica.joined.has(id) }
   claim if succeeds {

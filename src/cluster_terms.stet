@@ -42,7 +42,7 @@ spec fn changes_only(before: [Node], after: [Node], id: SessionId) -> Bool {
 
 // This is so of a write that has just been accepted: its writer owns the key, and has never had a
 // later stamp.
-pub spec fn Cluster.is_new(self, entry: Entry) -> Bool {
+pub spec fn Cluster.is_latest_write_of_an_owner(self, entry: Entry) -> Bool {
   @ring.owns(entry.stamp.writer, entry.key)
     and @nodes.get(entry.stamp.writer) is some(writer)
     and writer.replica.has_had_nothing_after(entry.stamp)

@@ -1,13 +1,9 @@
 // Works out what a session has to move, from the versions that the owners have pending.
-import ./entry { Entry, Key, Stamp, Version }
+import ./entry { Entry, Key, Stamp }
 import ./run { Run }
 
 // The stamp of each key in some data. It's exact, where a hash could hide a difference.
 pub type Versions = Map<Key, Stamp>
-
-pub spec fn is_newer(version: Version, than: Versions) -> Bool {
-  if than.get(version.key) is some(stamp) { stamp.is_before(version.stamp) } else { true }
-}
 
 // The keys and stamps that an owner has pending. It shares the owner's run, so it costs nothing
 // until it's read, but it gives out no values.
@@ -20,10 +16,6 @@ pub fn Offer.of(run: Run) -> Offer {
 }
 
 pub fn Offer.get(self, key: Key) -> Stamp? { @run.get(key)?.stamp }
-
-pub spec fn Offer.is_behind(self, version: Version) -> Bool {
-  if @get(version.key) is some(stamp) { stamp.is_before(version.stamp) } else { true }
-}
 
 // Adds an owner's offer to the newest versions so far.
 pub fn keep_newest(edit newest: Versions, offer: Offer) {

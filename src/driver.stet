@@ -1,5 +1,5 @@
 // Carries out a script's commands on a cluster.
-import ./cluster { Cluster, Refusal }
+import ./cluster { Cluster, CancelRefusal }
 import ./entry { Key, NodeId }
 import ./report
 import ./ring { KeyRange }
@@ -28,9 +28,9 @@ pub fn perform(edit cluster: Cluster, command: Command) -> Text {
       cluster.start_repair(owner, piece)
     }
     :cancel(name, some(id)) => if cluster.cancel(id) is some(refusal) {
-      output = refusal_text(name, refusal)
+      output = cancel_refusal_text(name, refusal)
     }
-    :cancel(name, none) => output = refusal_text(name, :not_started)
+    :cancel(name, none) => output = cancel_refusal_text(name, :not_started)
     :merge(on) => for id in choose_nodes(cluster, on, edit output) { cluster.merge_all(id) }
     :purge(on) => for id in choose_nodes(cluster, on, edit output) { cluster.start_purge(id) }
     :schedule(schedule) => cluster.set_schedule(schedule)
@@ -57,7 +57,7 @@ fn warning_text(key: Key, writer: NodeId) -> Text {
   "Warning: the write to key {key} on n{writer} loses to an earlier one with a later stamp\n"
 }
 
-fn refusal_text(session: Str, refusal: Refusal) -> Text {
+fn cancel_refusal_text(session: Str, refusal: CancelRefusal) -> Text {
   match refusal {
     :not_started => "Refused: there's no session {session}\n"
     :over => "Refused: {session} is over\n"

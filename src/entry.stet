@@ -15,6 +15,11 @@ pub fn Stamp.is_before(self, other: Stamp) -> Bool {
 // Names one write, without its value.
 pub data Version { key: Key, stamp: Stamp }
 
+// Whether this is later than the stamp that a plan or an offer has for its key, or that has none.
+pub spec fn Version.is_newer_than(self, known: Stamp?) -> Bool {
+  if known is some(stamp) { stamp.is_before(@stamp) } else { true }
+}
+
 // An entry with no value is a deletion marker.
 pub data Entry { key: Key, stamp: Stamp, value: Text? }
 

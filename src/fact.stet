@@ -83,7 +83,7 @@ pub spec fn offer_states(id: SessionId, offer: Offer, fact: Fact) -> Bool {
   match fact {
     :joined(_, session) => session == id
     :had(_, session, version) => session == id and offer.get(version.key) == version.stamp
-    :lacked(_, session, version) => session == id and offer.is_behind(version)
+    :lacked(_, session, version) => session == id and version.is_newer_than(offer.get(version.key))
     else => false
   }
 }

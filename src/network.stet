@@ -33,7 +33,7 @@ pub fn Network.send(edit self, now: Int, take envelope: Envelope) {
   }
 
   // What a node sends to itself never touches the wire.
-  if envelope.from == envelope.to { return @schedule(now + 1, envelope) }
+  if envelope.from == envelope.to { return @enqueue(now + 1, envelope) }
 
   @sent += 1
   if @isolated.has(envelope.from) or @isolated.has(envelope.to) or @happens(@faults.drop) {
@@ -41,8 +41,8 @@ pub fn Network.send(edit self, now: Int, take envelope: Envelope) {
     return
   }
 
-  if @happens(@faults.duplicate) { @schedule(now + @draw_delay(), envelope) }
-  @schedule(now + @draw_delay(), envelope)
+  if @happens(@faults.duplicate) { @enqueue(now + @draw_delay(), envelope) }
+  @enqueue(now + @draw_delay(), envelope)
 }
 
 // Call this for every tick.
@@ -54,7 +54,7 @@ pub fn Network.take_arrivals(edit self, now: Int) -> List<Envelope> {
   @by_arrival.swap_remove(now) else []
 }
 
-fn Network.schedule(edit self, arrival: Int, take envelope: Envelope) {
+fn Network.enqueue(edit self, arrival: Int, take envelope: Envelope) {
   @by_arrival.get_or_insert(arrival, []).push(envelope)
 }
 

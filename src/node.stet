@@ -5,7 +5,7 @@
 // job has a part of its own.
 part node_coordinator, node_owner, node_purges, node_schedule, node_merges, node_terms
 
-import ./differences { Offer, Versions, is_newer }
+import ./differences { Offer, Versions }
 import ./entry { Entry, Key, NodeId, Version }
 import ./fact { Fact, any_states, reply_states, request_states, states }
 import ./merging
@@ -103,7 +103,9 @@ pub type Node {
   claim every id: SessionId, owner: NodeId {
     if @plans.get(id) is some(plan) and @has_invited(owner, id) {
       @replica.has_heard(:joined(owner, id)) and every version: Version {
-        if is_newer(version, plan) { @replica.has_heard(:lacked(owner, id, version)) }
+        if version.is_newer_than(plan.get(version.key)) {
+          @replica.has_heard(:lacked(owner, id, version))
+        }
       }
     }
   }

@@ -64,7 +64,7 @@ fn Node.receive_reply(edit self, now: Int, from: NodeId, id: SessionId, take rep
   )
   match progress {
     :waiting => {}
-    :next_round => @send_requests(now, id)
+    :next_phase => @send_requests(now, id)
     :ended(outcome) => @decide(now, id, outcome)
   }
 }

@@ -316,7 +316,7 @@ pub fn Replica.receive(edit self, session: SessionId, entries: [Entry]) -> Bool 
 
   // So does any confirmation that it has sent.
   prove every other: SessionId {
-    if (old self).has_stored(other) { @has_stored(other) }
+    if (old self).has_saved_delivery(other) { @has_saved_delivery(other) }
   }
 
   true

@@ -34,7 +34,7 @@ pub spec fn Replica.attests(self, fact: Fact) -> Bool {
     :had(_, session, version) => @store.has_had(session, version)
     :lacked(_, session, version) => @has_met(session)
       and (not @store.has_had(session, version) or @has_heard(:chosen(session, version)))
-    :stored(_, session) => @has_stored(session)
+    :stored(_, session) => @has_saved_delivery(session)
     :cleared(_, marker) => @has_repaired(marker) and not has_older_value(@store.segments, marker)
     else => false
   }
@@ -49,7 +49,7 @@ pub spec fn Replica.has_met(self, session: SessionId) -> Bool {
 }
 
 // For each key, it was told that it needs nothing, or it has saved the version that was chosen.
-pub spec fn Replica.has_stored(self, session: SessionId) -> Bool {
+pub spec fn Replica.has_saved_delivery(self, session: SessionId) -> Bool {
   every key: Key {
     @has_heard(:up_to_date(@id, session, key)) or any chosen: Entry, own: Entry {
       chosen.key == key

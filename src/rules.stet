@@ -7,15 +7,15 @@ import ./safety { is_true, owners_agree }
 import ./segment { Label, SessionId, holds, survives }
 
 // The entry is on this node's disk, or once was.
-spec fn has_stored(cluster: Cluster, node: NodeId, entry: Entry) -> Bool {
+spec fn has_been_on_disk(cluster: Cluster, node: NodeId, entry: Entry) -> Bool {
   node < cluster.nodes.size
     and any label: Label { cluster.nodes[node].replica.store.has_held(label, entry) }
 }
 
 // Sessions compare stamps and not values, so they rely on this.
 pub proof fn a_stamp_names_one_write(cluster: Cluster, a: Entry, b: Entry) {
-  require any node: NodeId { has_stored(cluster, node, a) }
-  require any node: NodeId { has_stored(cluster, node, b) }
+  require any node: NodeId { has_been_on_disk(cluster, node, a) }
+  require any node: NodeId { has_been_on_disk(cluster, node, b) }
   claim a.stamp != b.stamp or a == b
 }
 
@@ -29,12 +29,12 @@ pub proof fn repaired_data_reached_every_owner(
   require holder < cluster.nodes.size,
     cluster.nodes[holder].replica.store.has_held(:repaired, entry)
   require cluster.ring.owns(owner, entry.key)
-  claim has_stored(cluster, owner, entry)
+  claim has_been_on_disk(cluster, owner, entry)
 
   prove every id: SessionId {
     if is_true(cluster.nodes, :committed(id))
         and cluster.nodes[holder].replica.store.was_newest(id, entry) {
-      has_stored(cluster, owner, entry)
+      has_been_on_disk(cluster, owner, entry)
     }
   } by {
     owners_agree(cluster.ring, cluster.nodes, id, entry, holder, owner)
@@ -65,13 +65,13 @@ pub proof fn a_purged_marker_hides_nothing(cluster: Cluster, node: NodeId, marke
 // Once a write is accepted, `written` is true of it for good. So rule 3 covers it from then on.
 pub proof fn an_accepted_write_was_stored(cluster: Cluster, entry: Entry) {
   require is_true(cluster.nodes, :written(entry))
-  claim has_stored(cluster, entry.stamp.writer, entry)
+  claim has_been_on_disk(cluster, entry.stamp.writer, entry)
 }
 
 // Rule 3: whatever has been on a disk is still there, unless a later write has replaced it, or it
 // was deleted on every owner.
 pub proof fn no_write_is_lost(cluster: Cluster, node: NodeId, entry: Entry) {
-  require has_stored(cluster, node, entry)
+  require has_been_on_disk(cluster, node, entry)
   claim survives(cluster.nodes[node].replica.store.segments, entry) or any marker: Version {
     marker.marker().covers(entry) and is_safely_deleted(cluster, marker)
   }
@@ -91,7 +91,7 @@ pub proof fn a_deleted_value_is_never_read(
   deletion: Entry,
   owner: NodeId,
 ) {
-  require deletion.is_marker(), has_stored(cluster, node, deletion)
+  require deletion.is_marker(), has_been_on_disk(cluster, node, deletion)
   require not survives(cluster.nodes[node].replica.store.segments, deletion)
   require cluster.ring.owns(owner, deletion.key)
   claim if cluster.nodes[owner].replica.read(deletion.key) is some(value) {
@@ -134,14 +134,18 @@ pub proof fn an_arc_is_as_repaired_as_it_says(
   require leader < cluster.nodes.size, cluster.nodes[leader].rounds.arc.has(write.entry.key)
   require cluster.nodes[leader].rounds.repaired_as_of is some(as_of) and write.tick <= as_of
   require cluster.writes.has(write), cluster.ring.owns(owner, write.entry.key)
-  claim any own: Entry { has_stored(cluster, owner, own) and own.covers(write.entry) }
+  claim any own: Entry {
+    has_been_on_disk(cluster, owner, own) and own.covers(write.entry)
+  }
 
   prove cluster.nodes[leader].rounds.vouches_for(write.entry.key, write.tick)
   prove every id, record in cluster.nodes[leader].history {
     if record.range.has(write.entry.key)
         and write.tick <= record.started
         and record.outcome is some(:committed(_)) {
-      any own: Entry { has_stored(cluster, owner, own) and own.covers(write.entry) }
+      any own: Entry {
+        has_been_on_disk(cluster, owner, own) and own.covers(write.entry)
+      }
     }
   } by {
     a_commit_spreads_the_write(
@@ -163,7 +167,9 @@ pub proof fn a_closed_session_is_pending_nowhere(cluster: Cluster, id: SessionId
 // Rule 11: a new write is warned of if it loses to one that was accepted before it. That one is
 // still on a disk, since the new write's node would have repaired any marker that was purged.
 pub proof fn a_write_that_loses_is_warned_of(cluster: Cluster, entry: Entry, earlier: Accepted) {
-  require cluster.is_new(entry), cluster.writes.has(earlier), earlier.entry.beats(entry)
+  require cluster.is_latest_write_of_an_owner(entry),
+    cluster.writes.has(earlier),
+    earlier.entry.beats(entry)
   claim if cluster.is_beaten(entry) returns is_warned_of { is_warned_of }
 
   an_accepted_write_was_stored(cluster, earlier.entry)
@@ -172,7 +178,7 @@ pub proof fn a_write_that_loses_is_warned_of(cluster: Cluster, entry: Entry, ear
 
 // Rule 11: no other write is warned of.
 pub proof fn a_warning_is_never_false(cluster: Cluster, entry: Entry) {
-  require cluster.is_new(entry)
+  require cluster.is_latest_write_of_an_owner(entry)
   claim if cluster.is_beaten(entry) {
     any earlier: Entry {
       is_true(cluster.nodes, :written(earlier)) and earlier.beats(entry)

@@ -3,7 +3,6 @@
 // Every step keeps `is_sound`, which has two parts. The first is that all that a node has heard is
 // true. From that alone, the owners of a committed session promote the same entries. The second is
 // that no session brings an owner a write that it has already repaired, or an older one.
-import ./differences { is_newer }
 import ./entry { Entry, NodeId, Version }
 import ./fact { Fact, states }
 import ./message { Envelope }
@@ -49,12 +48,15 @@ proof fn nothing_is_newer_than_the_plan(
   require nodes[owner].replica.store.has_held(:pending(id), entry)
   claim id.coordinator < nodes.size and nodes[id.coordinator].has_invited(owner, id)
   claim ring.owns(owner, entry.key)
-  claim if nodes[id.coordinator].plans.get(id) is some(plan) { not is_newer(entry.version(), plan) }
+  claim if nodes[id.coordinator].plans.get(id) is some(plan) {
+    not entry.version().is_newer_than(plan.get(entry.key))
+  }
 
   version = entry.version()
   prove nodes[owner].replica.store.has_had(id, version)
   prove id.coordinator < nodes.size and nodes[id.coordinator].has_invited(owner, id)
-  if nodes[id.coordinator].plans.get(id) is some(plan) and is_newer(version, plan) {
+  if nodes[id.coordinator].plans.get(id) is some(plan)
+      and version.is_newer_than(plan.get(entry.key)) {
     prove nodes[id.coordinator].replica.has_heard(:lacked(owner, id, version))
     prove is_true(nodes, :lacked(owner, id, version))
     prove is_true(nodes, :chosen(id, version))

@@ -1,4 +1,4 @@
-// A repair session, as its coordinator sees it. It has three rounds, each of which waits for every
+// A repair session, as its coordinator sees it. It has three phases, each of which waits for every
 // answer: the owners offer their versions, the coordinator fetches the entries that some of them
 // lack, and it delivers those. This is all in memory, so a crash ends the session.
 import ./differences { Offer, Versions, is_difference, keep_newest, lacking }
@@ -16,7 +16,7 @@ pub type Reason = busy(NodeId) | timed_out(List<NodeId>) | coordinator_crashed |
 
 pub type Session {
   pub readonly owners: List<NodeId>,
-  // This round's requests, which are sent again until they're answered.
+  // This phase's requests, which are sent again until they're answered.
   pub readonly unanswered: Map<NodeId, Request>,
   pub readonly offers: Map<NodeId, Offer> = Map(),
   // The offers are read only once they're all in, so a session that's missing an owner costs
@@ -70,7 +70,7 @@ pub spec fn Session.recalls(self, id: SessionId, fact: Fact) -> Bool {
   }
 }
 
-pub type Progress = waiting | next_round | ended(Outcome)
+pub type Progress = waiting | next_phase | ended(Outcome)
 
 pub fn Session.new(range: KeyRange, take owners: List<NodeId>) -> Session {
   claim result.owners == old owners and result.confirmed.is_empty()
@@ -82,7 +82,7 @@ pub fn Session.new(range: KeyRange, take owners: List<NodeId>) -> Session {
   Session { unanswered: Map.of(owners, owner => (owner, Request.prepare(range))), owners }
 }
 
-// A reply that repeats one, or belongs to an earlier round, is ignored.
+// A reply that repeats one, or belongs to an earlier phase, is ignored.
 pub fn Session.receive(edit self, from: NodeId, take reply: Reply) -> Progress {
   // A session commits only when every owner has confirmed its delivery.
   claim if result is :ended(:committed(_)) {
@@ -122,7 +122,7 @@ pub fn Session.receive(edit self, from: NodeId, take reply: Reply) -> Progress {
       for _, offer in @offers { keep_newest(edit @newest, offer) }
       @start_fetching()
       if @unanswered.is_empty() { @start_delivering() }
-      :next_round
+      :next_phase
     }
     :entries(entries) => {
       for entry in take entries {
@@ -132,7 +132,7 @@ pub fn Session.receive(edit self, from: NodeId, take reply: Reply) -> Progress {
 
       if not @unanswered.is_empty() { return :waiting }
       @start_delivering()
-      :next_round
+      :next_phase
     }
     :stored => {
       @confirmed.add(from)
