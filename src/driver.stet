@@ -3,7 +3,7 @@ import ./cluster { Cluster, CancelRefusal }
 import ./entry { Key, NodeId }
 import ./report
 import ./ring { KeyRange }
-import ./script { Command }
+import ./script { Command, SessionName }
 
 // Returns what to print. A command that needs a node that's down is refused, which is something
 // that happens in a cluster and not a mistake in the script.
@@ -27,10 +27,9 @@ pub fn perform(edit cluster: Cluster, command: Command) -> Text {
       owner = choose_owner(cluster, piece, on, edit output) else continue
       cluster.start_repair(owner, piece)
     }
-    :cancel(name, some(id)) => if cluster.cancel(id) is some(refusal) {
+    :cancel(name) => if cancel(edit cluster, name) is some(refusal) {
       output = cancel_refusal_text(name, refusal)
     }
-    :cancel(name, none) => output = cancel_refusal_text(name, :not_started)
     :merge(on) => for id in choose_nodes(cluster, on, edit output) { cluster.merge_all(id) }
     :purge(on) => for id in choose_nodes(cluster, on, edit output) { cluster.start_purge(id) }
     :schedule(schedule) => cluster.set_schedule(schedule)
@@ -43,11 +42,11 @@ pub fn perform(edit cluster: Cluster, command: Command) -> Text {
     :wait(ticks) => cluster.wait(ticks)
     :show(:status) => output = report.status(cluster)
     :show(:sessions) => output = report.sessions(cluster)
+    :show(:all_sessions) => output = report.sessions(cluster, lists_all: true)
     :show(:backlog) => output = report.backlog(cluster)
     :show(:markers) => output = report.markers(cluster)
     :show(:segments) => output = report.segments(cluster)
     :show(:schedule) => output = report.schedule(cluster)
-    :show_all_sessions => output = report.sessions(cluster, lists_all: true)
   }
 
   output
@@ -57,7 +56,12 @@ fn warning_text(key: Key, writer: NodeId) -> Text {
   "Warning: the write to key {key} on n{writer} loses to an earlier one with a later stamp\n"
 }
 
-fn cancel_refusal_text(session: Str, refusal: CancelRefusal) -> Text {
+fn cancel(edit cluster: Cluster, name: SessionName) -> CancelRefusal? {
+  :id(id) = name else return :not_started
+  cluster.cancel(id)
+}
+
+fn cancel_refusal_text(session: SessionName, refusal: CancelRefusal) -> Text {
   match refusal {
     :not_started => "Refused: there's no session {session}\n"
     :over => "Refused: {session} is over\n"

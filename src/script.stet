@@ -5,13 +5,26 @@ import ./ring { KeyRange, Ring }
 import ./schedule { Interval, PieceSize, Schedule }
 import ./segment { SessionId }
 
-pub type View = status | sessions | backlog | markers | segments | schedule
+pub type View = status | sessions | all_sessions | backlog | markers | segments | schedule
+
+// A script may name a session by any number. One that doesn't fit in an Int is kept as it was
+// typed.
+pub type SessionName = id(SessionId) | too_large(Text)
+
+pub SessionName is Shown {
+  fn text(self) -> Text {
+    match self {
+      :id(id) => "{id}"
+      :too_large(typed) => typed
+    }
+  }
+}
 
 pub type Command =
   | write(keys: KeyRange, value: Text?, on: NodeId?)  // With no value, it deletes.
   | get(keys: KeyRange)
   | repair(keys: KeyRange?, on: NodeId?)
-  | cancel(name: Text, id: SessionId?)  // A number that no session could reach has no id.
+  | cancel(SessionName)
   | merge(on: NodeId?)
   | purge(on: NodeId?)
   | schedule(Schedule?)  // With none, it ends the schedule.
@@ -23,7 +36,6 @@ pub type Command =
   | network(Faults)
   | wait(Int)
   | show(View)
-  | show_all_sessions
 
 pub data Line { number: Int, command: Command }
 
@@ -72,36 +84,50 @@ fn add_line(edit script: Script, number: Int, words: [Str], is_first: Bool) {
   script.seed = given.get("seed") else script.seed
 }
 
-fn parse_command(ring: Ring, all_words: [Str]) -> Command {
-  has_node = all_words.size > 2 and all_words[all_words.size - 2] == "on"
-  on: NodeId? = if has_node { parse_node(ring, all_words[all_words.size - 1]) } else { none }
-  match if has_node { all_words[..all_words.size - 2] } else { all_words } {
-    ["put", keys, value] => return :write(parse_keys(ring, keys), value, on)
-    ["delete", keys] => return :write(parse_keys(ring, keys), none, on)
-    ["repair"] => return :repair(none, on)
-    ["repair", keys] => return :repair(parse_keys(ring, keys), on)
-    ["merge"] => return :merge(on)
-    ["purge"] => return :purge(on)
-    else => {}
-  }
+// Only some commands may end with `on NODE`. The rest are matched against the whole line, so that
+// one which ends that way is a mistake.
+fn parse_command(ring: Ring, words: [Str]) -> Command {
+  parse_command_on_node(ring, words) else parse_other_command(ring, words)
+}
 
-  match all_words {
+// This is none unless it's one of the commands that may end with `on NODE`.
+fn parse_command_on_node(ring: Ring, words: [Str]) -> Command? {
+  has_node = words.size > 2 and words[words.size - 2] == "on"
+  on: NodeId? = if has_node { parse_node(ring, words[words.size - 1]) } else { none }
+  match if has_node { words[..words.size - 2] } else { words } {
+    ["put", keys, value] => :write(parse_keys(ring, keys), value, on)
+    ["delete", keys] => :write(parse_keys(ring, keys), none, on)
+    ["repair"] => :repair(none, on)
+    ["repair", keys] => :repair(parse_keys(ring, keys), on)
+    ["merge"] => :merge(on)
+    ["purge"] => :purge(on)
+    else => none
+  }
+}
+
+fn parse_other_command(ring: Ring, words: [Str]) -> Command {
+  match words {
     ["get", keys] => :get(parse_keys(ring, keys))
-    ["cancel", session] => parse_cancel(ring, session)
+    ["cancel", session] => :cancel(parse_session(ring, session))
     ["crash", node] => :crash(parse_node(ring, node))
     ["restart", node] => :restart(parse_node(ring, node))
     ["isolate", node] => :isolate(parse_node(ring, node))
     ["rejoin", node] => :rejoin(parse_node(ring, node))
     ["skew", node, ticks] =>
       :skew(parse_node(ring, node), i32(parse_number(ticks, i32.min_value(), i32.max_value())))
-    ["network", ..] => :network(parse_faults(all_words[1..]))
+    ["network", ..] => :network(parse_faults(words[1..]))
     ["wait", ticks] => :wait(parse_number(ticks, 0, Int.max_value()))
-    [word] if View.from_name(word) is some(view) => :show(view)
-    ["sessions", "all"] => :show_all_sessions
+    ["status"] => :show(:status)
+    ["sessions"] => :show(:sessions)
+    ["sessions", "all"] => :show(:all_sessions)
+    ["backlog"] => :show(:backlog)
+    ["markers"] => :show(:markers)
+    ["segments"] => :show(:segments)
+    ["schedule"] => :show(:schedule)
     ["schedule", "off"] => :schedule(none)
-    ["schedule", ..] => :schedule(parse_schedule(all_words[1..]))
+    ["schedule", ..] => :schedule(parse_schedule(words[1..]))
     else => fail Problem {
-      text: "\"{all_words.join(" ")}\" isn't a command, or has the wrong arguments",
+      text: "\"{words.join(" ")}\" isn't a command, or has the wrong arguments",
     }
   }
 }
@@ -120,13 +146,12 @@ fn parse_node(ring: Ring, word: Str) -> NodeId {
   fail Problem { text: "expected a node from n0 to n{ring.nodes - 1}, not \"{word}\"" }
 }
 
-fn parse_cancel(ring: Ring, word: Str) -> Command {
+fn parse_session(ring: Ring, word: Str) -> SessionName {
   (node, rest) = word.cut('#')
   if rest is some(digits) and digits.parse_size_clamped() is some(size) and size >= 1 {
     coordinator = parse_node(ring, node)
-    number = digits.parse_digits(10) else return :cancel(word, none)
-    id = SessionId { coordinator, number }
-    return :cancel("{id}", id)
+    number = digits.parse_digits(10) else return :too_large(word)
+    return :id(SessionId { coordinator, number })
   }
 
   fail Problem { text: "expected a session such as n0#1, not \"{word}\"" }

@@ -20,6 +20,7 @@ test command {
   "skew n0 -5"          => :skew(0, -5)
   "network delay=4"     => :network(Faults { drop: 0, duplicate: 0, delay: 4 })
   "markers"             => :show(:markers)
+  "sessions all"        => :show(:all_sessions)
   "schedule"            => :show(:schedule)
   "schedule off"        => :schedule(none)
   "schedule every=1"    => :schedule(Schedule { interval: 1, piece_size: none })
@@ -28,6 +29,7 @@ test command {
 test problem {
   "wait 1\nput 1"            => `2: "put 1" isn't a command, or has the wrong arguments`
   "status on n1"             => `1: "status on n1" isn't a command, or has the wrong arguments`
+  "all_sessions"             => `1: "all_sessions" isn't a command, or has the wrong arguments`
   "get 100"                  => `1: expected a number from 0 to 99, not "100"`
   "repair 5..5"              => `1: expected a number from 6 to 100, not "5"`
   "crash n3"                 => `1: expected a node from n0 to n2, not "n3"`
@@ -55,7 +57,7 @@ test "a schedule's numbers are from 1 to 4294967295, and a size needs an interva
 
 test "a session's name is a node, # and a number from 1 up" {
   expect command(each("cancel n2#30", "cancel n02#030"))
-    == :cancel("n2#30", SessionId { coordinator: 2, number: 30 })
+    == :cancel(:id(SessionId { coordinator: 2, number: 30 }))
 
   for bad in ["n0", "n0#", "n0#0", "n0#00", "n0#-1", "n0#+1", "n0#x", "n0#1#2"] {
     expect problem("cancel {bad}") == "1: expected a session such as n0#1, not \"{bad}\""
