@@ -29,6 +29,12 @@ fn read_script(file: cli.File?) -> Text fails Stop {
   bytes.into_text() else fail Stop { exit_code: bad_input, message: "the script isn't UTF-8" }
 }
 
+fn make_up_script(workload: Workload) -> Text fails Stop {
+  workload.script() catch bad {
+    fail Stop { exit_code: bad_input, message: "{bad.text} (see --help)" }
+  }
+}
+
 // The whole script is read first, so one with a mistake prints nothing.
 fn run_script(text: Str, new_cluster: fn(Ring, Int) -> Cluster) fails Stop {
   parsed = script.parse(text) catch bad {
@@ -58,8 +64,8 @@ fn print(text: Str) fails Stop {
 fn carry_out(options: Options, new_cluster: fn(Ring, Int) -> Cluster) fails Stop {
   match options {
     :run(file) => run_script(read_script(file), new_cluster)
-    :simulate(workload) if workload.print_script => print(workload.script())
-    :simulate(workload) => run_script(workload.script(), new_cluster)
+    :simulate(workload) if workload.print_script => print(make_up_script(workload))
+    :simulate(workload) => run_script(make_up_script(workload), new_cluster)
   }
 }
 

@@ -71,8 +71,8 @@ test "more owners than nodes exits with 2, in a script or in the options" with s
   with_tool(() => {
     expect run_command("run", input: "cluster nodes=2 owners=3\nstatus\n")
       == CommandResult { exit_code: 2, stderr: "repairsim: line 1: {problem}\n" }
-    result = run_command("simulate --nodes 2 --owners 3")
-    expect result.exit_code == 2 and result.stderr.contains(problem)
+    expect run_command("simulate --nodes 2 --owners 3")
+      == CommandResult { exit_code: 2, stderr: "repairsim: {problem} (see --help)\n" }
   })
 }
 

@@ -22,6 +22,21 @@ pub fn KeyRange.overlaps(self, other: KeyRange) -> Bool {
 pub data Ring { nodes: Size, owners_per_key: Size, keys: Key }
   where 1 <= owners_per_key <= nodes <= keys
 
+pub table BadRing | text: Str {
+  out_of_order    | "a cluster needs 1 <= owners <= nodes <= keys"
+  too_many_nodes  | "that many nodes can't fit in memory"
+}
+
+pub const default_owners = 3
+
+// The ring that a user asks for, in a script or on the command line.
+pub fn Ring.checked(nodes: Int, owners: Int?, keys: Int) -> Ring fails BadRing {
+  owners_per_key = owners else min(default_owners, nodes)
+  if not (1 <= owners_per_key <= nodes <= keys) { fail BadRing.out_of_order }
+  if Size.of(nodes) is none { fail BadRing.too_many_nodes }
+  Ring { nodes, owners_per_key, keys }
+}
+
 pub spec fn Ring.owns(self, node: NodeId, key: Key) -> Bool {
   opaque
 

@@ -1,7 +1,7 @@
 // Reads a script, which has one command on each line. README.md lists the commands.
 import ./entry { Key, NodeId }
 import ./network { Delay, Faults, Percent }
-import ./ring { KeyRange, Ring }
+import ./ring { KeyRange, Ring, default_owners }
 import ./schedule { Interval, PieceSize, Schedule }
 import ./segment { SessionId }
 
@@ -40,7 +40,7 @@ pub type Command =
 pub data Line { number: Int, command: Command }
 
 pub data Script {
-  ring: Ring = Ring { nodes: 3, owners_per_key: 3, keys: 100 },
+  ring: Ring = Ring { nodes: 3, owners_per_key: default_owners, keys: 100 },
   seed: Int = 1,
   lines: List<Line> = [],
 }
@@ -72,15 +72,11 @@ fn add_line(edit script: Script, number: Int, words: [Str], is_first: Bool) {
   if not is_first { fail Problem { text: "cluster has to be the first command" } }
   given = parse_settings(words[1..], ["nodes", "owners", "keys", "seed"])
   nodes = given.get("nodes") else script.ring.nodes
-  owners = given.get("owners") else min(script.ring.owners_per_key, nodes)
   keys = given.get("keys") else script.ring.keys
-  if not (1 <= owners <= nodes <= keys) {
-    fail Problem { text: "a cluster needs 1 <= owners <= nodes <= keys" }
+  script.ring = Ring.checked(nodes, given.get("owners"), keys) catch bad {
+    fail Problem { text: bad.text }
   }
 
-  if Size.of(nodes) is none { fail Problem { text: "that many nodes can't fit in memory" } }
-
-  script.ring = Ring { nodes, owners_per_key: owners, keys }
   script.seed = given.get("seed") else script.seed
 }
 

@@ -21,12 +21,12 @@ pub data Workload {
   schedule: Interval? = none,  // also repair on a schedule, with this many ticks between rounds
   heal: Bool = false,  // end by healing every fault, repairing everything and purging
   print_script: Bool = false,  // print the script, and don't run it
-} where 1 <= (owners else 1) <= nodes <= keys, "a cluster needs 1 <= owners <= nodes <= keys"
+}
 
 pub Workload is cli.Cli { schedule as "--schedule TICKS" }
 
 pub fn Workload.script(self) -> Text {
-  ring = Ring { nodes: @nodes, owners_per_key: @owners else min(3, @nodes), keys: @keys }
+  ring = Ring.checked(@nodes, @owners, @keys)
   var lines: List<Text> = [
     "cluster nodes={ring.nodes} owners={ring.owners_per_key} keys={ring.keys} seed={@seed}",
     "network drop={@drop} duplicate={@duplicate} delay={@delay}",
