@@ -1,4 +1,5 @@
 // The audit is shown disks that break each rule, since the nodes never give it one.
+import ./ring { KeyRange }
 import ./run { Run }
 import ./samples { marker, value }
 
@@ -119,7 +120,7 @@ test "a merge may not copy in an entry from a segment that it leaves" {
 test "one wrong entry is noticed in a large segment that shares all the rest" {
   key = each(0, 500, 999)
   whole = Run.of(List.filled_by(1000, at => value(at, 2)))
-  rest = whole.without([whole.between(key, key)])
+  rest = whole.without([whole.within(KeyRange { from: key, to: key + 1 })])
   var audit = Audit(Ring { nodes: 2, owners_per_key: 2, keys: 1000 })
   audit.observe(0, [Segment { id: 1, label: :unrepaired, run: whole }])
   audit.observe(1, [Segment { id: 1, label: :unrepaired, run: rest }])

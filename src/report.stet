@@ -123,9 +123,8 @@ pub fn markers(cluster: Cluster) -> Text {
   var sightings = Map<Version, Sighting>()
   for id, node in cluster.nodes {
     for segment in node.replica.store.segments {
-      for entry in segment.run.entries() {
-        if not entry.is_marker() { continue }
-        edit sighting = sightings.get_or_insert(entry.version(), Sighting {})
+      for marker in segment.run.markers() {
+        edit sighting = sightings.get_or_insert(marker, Sighting {})
         sighting.holders.push_unique(id)
         if segment.label == :repaired { sighting.is_repaired = true }
       }

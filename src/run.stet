@@ -2,7 +2,11 @@
 //
 // A run is a tree of small leaves. One that's made from others shares the parts that it leaves
 // alone, so cutting, merging or comparing runs costs only as much as what changes.
+//
+// Comparing is that cheap because `==` doesn't look inside a Frozen that both sides share.
+// `Run.without` and `Store.remove` rely on that for their speed, and test/growth.sh checks it.
 import ./entry { Entry, Key, Version }
+import ./ring { KeyRange }
 
 const leaf_capacity = 64
 
@@ -102,7 +106,7 @@ fn middle_of(runs: [Run]) -> Key {
 }
 
 // Each run's entries from `first` to `last`, including both.
-pub fn all_between(runs: [Run], first: Int, last: Int) -> List<Run> {
+fn all_between(runs: [Run], first: Int, last: Int) -> List<Run> {
   claim every entry: Entry {
     any_has(result, entry) == (any_has(runs, entry) and first <= entry.key <= last)
   }
@@ -173,8 +177,15 @@ pub fn Run.covers(self, entry: Entry) -> Bool {
   @get(entry.key) is some(own) and own.covers(entry)
 }
 
-// The entries whose keys are from `first` to `last`, including both.
-pub fn Run.between(self, first: Int, last: Int) -> Run {
+pub fn Run.within(self, range: KeyRange) -> Run {
+  claim every entry: Entry { result.has(entry) == (@has(entry) and range.has(entry.key)) }
+
+  @between(range.from, range.to - 1)
+}
+
+// The entries whose keys are from `first` to `last`, including both. Inside this module a cut may
+// have to take in the largest Int, as no KeyRange can.
+fn Run.between(self, first: Int, last: Int) -> Run {
   claim every entry: Entry {
     result.has(entry) == (@has(entry) and first <= entry.key <= last)
   }
@@ -217,7 +228,7 @@ pub fn Run.without(self, others: [Run]) -> Run {
   near = others.filter_map(other => other.branch_for(@first, @last))
   if near.is_empty() { return self }
 
-  // This is quick, since `==` doesn't look inside a Frozen that both sides share.
+  // This doesn't read the branches that the runs share.
   if near.has(self) { return leaf([]) }
   match @body {
     :leaf(entries) =>

@@ -15,6 +15,11 @@ test "the writer breaks a tie between equal times" {
   expect Run.of([value(1, 4), rival]).entries() == [rival]
 }
 
+test "a range takes in its first key, and leaves out its end" {
+  run = Run.of([value(1, 1), value(2, 1), marker(4, 1), value(5, 1)])
+  expect run.within(KeyRange { from: 2, to: 5 }).entries() == [value(2, 1), marker(4, 1)]
+}
+
 test "a run covers its own writes and earlier ones" {
   run = Run.of([marker(2, 5)])
   expect run.covers(marker(2, 5)) and run.covers(value(2, 4))

@@ -194,8 +194,5 @@ fn delivery(offer: Offer, newest: Versions, fetched: Map<Key, Entry>) -> List<En
   claim is_difference(result, offer, newest)
   claim every entry in result { fetched.get(entry.key) == entry }
 
-  keys = lacking(offer, newest)
-  entries = keys.map(key => fetched[key])
-
-  entries
+  lacking(offer, newest).map(key => fetched[key])
 }

@@ -6,6 +6,7 @@ pub fn damage_store(edit store: Store, damage: Damage) {
   edit segment = store.segments[store.segments.size - 1]
   match damage {
     :relabel(label) => segment.label = label
-    :lose(key) => segment.run = segment.run.without([segment.run.between(key, key)])
+    :lose(key) =>
+      segment.run = segment.run.without([segment.run.within(KeyRange { from: key, to: key + 1 })])
   }
 }

@@ -2,7 +2,7 @@
 // its new files and then switches its manifest to them.
 import ./entry { Entry, Key, Version }
 import ./ring { KeyRange }
-import ./run { Run, all_between, any_has }
+import ./run { Run, any_has }
 import ./segment {
   Label, Segment, SegmentId, SessionId, adds, awaits_repair, has_older_value, holds, keeps,
   loses_nothing, repairs_nothing,
@@ -176,7 +176,7 @@ pub fn Store.split_out(edit self, session: SessionId, range: KeyRange) {
   }
 
   @remember()
-  inside = all_between(@runs(:unrepaired), range.from, range.to - 1)
+  inside = @runs(:unrepaired).map(run => run.within(range))
   @remove(:unrepaired, inside)
   @add(:pending(session), Run.merged(inside))
 }
@@ -262,7 +262,7 @@ pub fn Store.repaired_markers(self, range: KeyRange) -> List<Version> {
   var found = List<Version>()
   for segment in @segments {
     if segment.label != :repaired { continue }
-    found.append(segment.run.between(range.from, range.to - 1).markers())
+    found.append(segment.run.within(range).markers())
   }
 
   found
@@ -365,6 +365,8 @@ fn Store.remove(edit self, label: Label, removed: [Run]) {
 
     if segment.label != label { continue }
     rest = segment.run.without(removed)
+
+    // This is quick only because comparing runs skips the branches that they share.
     if rest != segment.run {
       @last_id += 1
       segment = Segment { id: @last_id, label, run: rest }
