@@ -24,9 +24,6 @@ cite them by number.
     `skew` never prints a warning.
 
 ## Other rules
-- Disks are simulated, so no data outlasts the command, and each run starts with an empty cluster.
-- The keys are cut into one arc for each node. An arc's owners are that node and the next few, and
-  they never change.
 - `isolate` loses the messages that are sent while the node is cut off. One that was already on its
   way still arrives.
 - A write is accepted once one owner has it on disk. The others get one copy each, which they buffer

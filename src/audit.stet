@@ -1,5 +1,5 @@
-// Checks the rules that span nodes. It sees every disk and buffer after every step, and nothing
-// else: no message, and nothing that a node believes.
+// Checks the rules that span nodes. It sees each disk and buffer after every step that could change
+// them, and nothing else: no message, and nothing that a node believes.
 import ./entry { Entry, Key, NodeId, Stamp, Version }
 import ./ring { Ring }
 import ./segment { Label, Segment }

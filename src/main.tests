@@ -25,6 +25,21 @@ pub fn run_tool_on(damaged: Cluster) -> u8 {
   run_tool((ring, seed) => if ring == damaged.ring { damaged } else { Cluster(ring, seed) })
 }
 
+const readme: [u8] = embed "../README.md"
+
+// The indented lines of README.md that lie between two texts.
+fn shown_between(start: Str, end: Str) -> List<Text> {
+  rest = readme.cut_bytes(start).1 else panic("README.md has lost its example")
+  rest.cut_bytes(end).0.utf8_lossy().lines().filter_map(line => Text(try line.strip_prefix("    ")))
+}
+
+test "the script in README.md prints just what README.md shows" with scenarios {
+  expect_output(
+    shown_between("<<'END'", "    END"),
+    shown_between("This is all that it prints:", "The second session"),
+  )
+}
+
 test "a script comes from a file, and one that can't be used exits with 2" with scenarios {
   with_tool(() => {
     expect run_command("run in")

@@ -4,7 +4,7 @@ import ./main { expect_in_output, expect_output }
 
 const example: [u8] = embed "../examples/missed-deletion.txt"
 
-test "the example prints what README.md shows" with scenarios {
+test "the longer example has a failed session, and a marker that has to wait" with scenarios {
   expect_in_output(
     [example.utf8_lossy()],
     each(
