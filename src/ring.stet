@@ -31,6 +31,8 @@ pub const default_owners = 3
 
 // The ring that a user asks for, in a script or on the command line.
 pub fn Ring.checked(nodes: Int, owners: Int?, keys: Int) -> Ring fails BadRing {
+  claim succeeds == (1 <= (owners else 1) <= nodes <= keys and Size.of(nodes) is not none)
+
   owners_per_key = owners else min(default_owners, nodes)
   if not (1 <= owners_per_key <= nodes <= keys) { fail BadRing.out_of_order }
   if Size.of(nodes) is none { fail BadRing.too_many_nodes }

@@ -26,3 +26,14 @@ test "a ring can have as many keys as an Int can count" {
   expect ring.split(ring.all_keys()).size == ring.nodes
   expect ring.owners(ring.keys - 1) == [ring.nodes - 1]
 }
+
+test "a key has three owners unless the user says, or there are fewer nodes" {
+  (nodes, asked, owners_per_key) = each((5, none, 3), (2, none, 2), (5, some(4), 4))
+  expect Ring.checked(nodes, asked, 9) == Ring { nodes, owners_per_key, keys: 9 }
+}
+
+test "numbers that don't make a ring are refused" {
+  expect Ring.checked(each(-1, 0, 10), none, 9) fails :out_of_order
+  expect Ring.checked(2, each(0, 3), 9) fails :out_of_order
+  expect Ring.checked(Int.max_value(), none, Int.max_value()) fails :too_many_nodes
+}
